@@ -1,0 +1,93 @@
+// The world above, which turns stories into words that can fall.
+import random { Rng }
+import ./mud { Month, Richness, Word }
+import ./stories
+
+const whale_names: List<Text> = ["Augusta", "Marguerite", "Perpetua", "Halcyon", "Dorothea"]
+const ship_names: List<Text> = ["Patience", "Constance", "Kittiwake", "Marigold", "Provider"]
+
+// Deals phrases in a random order, and repeats none until all have been dealt.
+pub type Deck { cards: List<Text>, undealt: List<Text> = [] }
+
+pub fn Deck.new(cards: [Text]) -> Deck { Deck { cards } }
+
+pub fn Deck.deal(edit self, edit rng: Rng) -> Text {
+  if @undealt.is_empty() {
+    @undealt = @cards
+    rng.shuffle(edit @undealt)
+  }
+
+  @undealt.pop() else panic("a deck has no cards")
+}
+
+pub fn pick<T: Copy>(items: [T], edit rng: Rng) -> T {
+  rng.choice(items) else panic("there's nothing to pick from")
+}
+
+// Replaces each [one|another] with one of its choices.
+pub fn choose_wording(template: Str, edit rng: Rng) -> Text {
+  var wording = ""
+  for piece in template.split('[') {
+    (choices, some(rest)) = piece.cut(']') else {
+      wording.add(piece)
+      continue
+    }
+
+    wording.add(pick(choices.split('|').list(), edit rng))
+    wording.add(rest)
+  }
+
+  wording
+}
+
+fn parse_word(marked: Str) -> Word {
+  if marked[0].to_digit(10) is some(digit) {
+    Word { text: marked[1..], richness: Richness(digit) }
+  } else {
+    Word { text: marked, richness: 0 }
+  }
+}
+
+pub type Surface {
+  whale: Text,
+  ship: Text,
+  seasons: List<Deck>,  // from winter to autumn
+  whale_news: Deck,
+  lean: Deck,
+}
+
+pub fn Surface.new(edit rng: Rng) -> Surface {
+  Surface {
+    whale: pick(whale_names, edit rng),
+    ship: pick(ship_names, edit rng),
+    seasons: [
+      Deck(stories.winter),
+      Deck(stories.spring),
+      Deck(stories.summer),
+      Deck(stories.autumn),
+    ],
+    whale_news: Deck(stories.whale_living),
+    lean: Deck(stories.lean),
+  }
+}
+
+fn Surface.tell(self, story: Str, edit rng: Rng) -> List<Word> {
+  wording = choose_wording(story, edit rng).replace("$whale", @whale).replace("$ship", @ship)
+  wording.words().map(marked => parse_word(marked))
+}
+
+pub fn Surface.rich_news(edit self, month: Month, edit rng: Rng) -> List<Word> {
+  season = (Int(month) + 1) % 12 / 3
+  story = if rng.chance(0.14) {
+    @whale_news.deal(edit rng)
+  } else {
+    @seasons[season].deal(edit rng)
+  }
+
+  @tell(story, edit rng)
+}
+
+pub fn Surface.lean_news(edit self, edit rng: Rng) -> List<Word> {
+  story = @lean.deal(edit rng)
+  @tell(story, edit rng)
+}

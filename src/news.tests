@@ -1,0 +1,49 @@
+fn rich_stories() -> List<Text> {
+  stories.winter
+    + stories.spring
+    + stories.summer
+    + stories.autumn
+    + stories.whale_living
+    + stories.whale_remembered
+}
+
+fn is_plain(word: Word) -> Bool {
+  word.text.size > 0 and word.text.bytes.all(byte => byte.is_letter() or ",.:'-".has(byte))
+}
+
+test "a story's marks become richness, and its names are filled in" {
+  var rng = random.new(1)
+  surface = Surface { ..Surface(edit rng), whale: "Augusta" }
+  expect surface.tell("6$whale 1sang [twice,|twice,] 2[low|low].", edit rng) == [
+    Word { text: "Augusta", richness: 6 },
+    Word { text: "sang", richness: 1 },
+    Word { text: "twice,", richness: 0 },
+    Word { text: "low.", richness: 2 },
+  ]
+}
+
+test "every rich story has a rich noun and a word to leave, and no stray marks" (seed: Int) {
+  var rng = random.new(seed)
+  surface = Surface(edit rng)
+  for story in rich_stories() {
+    words = surface.tell(story, edit rng)
+    expect words.all(word => is_plain(word))
+    expect words.any(word => word.richness >= 7) and words.any(word => word.richness == 0)
+  }
+}
+
+test "a lean story has nothing to eat" (seed: Int) {
+  var rng = random.new(seed)
+  surface = Surface(edit rng)
+  for story in stories.lean {
+    expect surface.tell(story, edit rng).all(word => is_plain(word) and word.richness == 0)
+  }
+}
+
+test "a deck deals every card before it repeats one" (seed: Int) {
+  var rng = random.new(seed), deck = Deck(stories.lean)
+  for _ in 0..2 {
+    dealt = List.filled_by(stories.lean.size, _ => deck.deal(edit rng))
+    expect dealt.sorted() == stories.lean.sorted()
+  }
+}

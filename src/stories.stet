@@ -1,0 +1,97 @@
+// All the news that the surface can send, in ASCII.
+//
+// - A digit before a word is its richness: 1 for a verb, 2 for an adjective, and 3 to 9 for a noun.
+//   A word with no digit is tasteless.
+// - [one|another] is a choice, made afresh at each telling. Choices don't nest.
+// - $whale and $ship stand for this history's whale and ship.
+
+pub const winter: List<Text> = [
+  "A 2long 6storm 1blew for [nine|eleven|twenty] 3days, and 1tore the 7kelp from every 3rock between here and the 4[islands|lighthouse|cape].",
+  "The 4ice 1came 2early and 1grew a 2[brown|golden] 5beard of 7algae, which 1fell off all at once on a 3[Tuesday|Sunday].",
+  "In a 2[black|howling] 5gale the 4$ship 1lost her 3deck 4cargo, which was 8[oranges,|cheeses,|hams,] and the 4cook 1wept.",
+  "The 7cod 1gathered in the 3dark to 1spawn, 1grunting, and the 4sea 1went 2cloudy with 8eggs for a 3[week|fortnight].",
+  "A 5frost 1took the 7[sardines|anchovies|mullet] in the 3shallows, and the 4tide 1carried them out like 2spilled 4cutlery.",
+  "An 2old 7[seal|walrus] 1fell 2asleep under the 4[aurora|moon|snow] and did not 1trouble to 1wake.",
+  "The 4keeper of the 3light 1burned his 2[Christmas|birthday] 8pudding, and 1threw it, with the 3dish, into the 4surf.",
+  "Three 5storms 1arrived without a 3gap between them, and the 7[puffins|auks] that had 1ridden out two did not 1ride out the third.",
+  "A 4wave as 2tall as a 3[church|barn] 1crossed the 4ocean with nobody to 1see it, and 1brought down a 2whole 5raft of 7[weed|barnacles].",
+]
+
+pub const spring: List<Text> = [
+  "The 4light 1returned, and the 8diatoms 1bloomed so 2thickly that the 4sea was 2green as a 5[meadow|bottle|pear] for [forty|ninety] 3miles.",
+  "A 6bloom of 8plankton 1opened 2overnight, 1fed everyone, and 1came down in 2soft 5flakes like the 3end of a 4[wedding|pillow].",
+  "The 4river 1broke its 3banks and 1sent us an 6orchard, with the 7blossom still on it and a 2surprised 5[hen|beehive|ladder].",
+  "The 8herring 1came in such 3numbers that an 3oar 1stood 2upright among them, and the 4gulls were too 2fat to 1[fly|quarrel].",
+  "A 2warm 4wind 1blew the 7pollen off a 2whole 5forest of 4[pines,|birches,] and the 3swell was 2yellow until 3[Sunday|June].",
+  "On the 2full 4moon all the 6corals 1let go their 8eggs at once, and a 2pink 5slick 1wandered out to 3sea.",
+  "Some 2tired 7[swallows|warblers] 1rested on the 3rigging of the 4$ship, and in the 3morning nearly all of them 1flew on.",
+  "The 8copepods 1woke, 1rose, 1ate the 2entire 5spring, and 1sent down their 2small 6thanks in 5pellets.",
+  "A 2young 9[minke|humpback] 1mistook a 3sandbar for the 3way 4home. The 4village 1pushed all 3night, and the 4ebb 1took it anyway.",
+]
+
+pub const summer: List<Text> = [
+  "The 7salps 1multiplied in 2glassy 4chains until they had 1eaten the 5summer, and then they 1sank, still 1holding 3hands.",
+  "For [six|nine] 3nights the 4sea 1burned 2blue with 7plankton, and a 4[girl|boy] 1rowed out to 1write a 3name in it.",
+  "There was a 5wedding on the 4$ship, and over the 3side 1went the 7rice, the 6roses and most of the 8cake.",
+  "A 2[million|billion] 7jellyfish 1drifted in with no 3plan, 1filled the 3bay like 2boiled 4moons, and 1died of the 3heat.",
+  "The 7tuna 1drove the 8[anchovies|sardines] into a 2silver 4ball, the 5gannets 1fell on it, and we were 1sent the 6crumbs.",
+  "A 6bloom of 2chalky 7algae 1turned the 4sea to 6milk, and the 4sailors 1spoke in 3whispers until they were through it.",
+  "The 8krill 1shed their 2pink 5coats, all on the same 3[evening,|morning,] and 1swam off in 2larger ones.",
+  "A 2great 8sunfish 1lay on its 3side 1admiring the 4[sky|clouds] for [thirty|twelve] 3years, and has now 1finished.",
+  "A 4child on the 3ferry 1held out a 8[sandwich|bun|peach] to a 5dolphin, and 1let go too 2soon.",
+]
+
+pub const autumn: List<Text> = [
+  "The 8squid 1met by 4moonlight, 1blushed every 3colour they 1knew, 1laid their 7eggs, and 1died in 2contented 4thousands.",
+  "A 5hurricane 1stirred the 4sea to the 3roots, and a 2second 7bloom 1came, 2late and 2sweet, like 5[blackberries|plums].",
+  "The 2first 5gale 1stripped the 4coast, and for a 3week it 1rained 6leaves, 7[apples|acorns] and somebody's 4washing.",
+  "The 3nets of the 4$ship 1burst with 8[mackerel,|pilchards,] and her 4captain 1said a 3word that 1sank faster than they did.",
+  "A 4cloud of 7[moths|locusts|butterflies] 1set out for a 2warmer 3country and 1misjudged the 3width of the 4water.",
+  "The 8eels 1went by on their 2secret 3errand, and those who had 1completed it 1came down to us like 2untied 4ribbons.",
+  "A 2long 5storm 1rolled up the 2golden 7sargassum, with all its 2tiny 6tenants, and 1put it away for the 3winter.",
+  "An 2ancient 8turtle, who 1remembered 2wooden 4ships, 1took one more 4breath and 1found it was 2enough.",
+  "A 9whale and a 8squid 1settled an 2old 4argument in the 3dark, and both 3sides of it 1reached us by 3[morning|Friday].",
+]
+
+// These are told only before the greatest feast.
+pub const whale_living: List<Text> = [
+  "The 9whale called 6$whale 1passed over, 1singing, and 1dropped a few 7barnacles and the 3end of a 5verse.",
+  "6$whale the 9whale 1came up through the 8krill with her 4mouth 2open, and what she 1spilled would have 1fed a 3town.",
+  "6$whale 1brought a 8calf to 1see the 2warm 3water, and a little of the 9milk 1went 2astray.",
+  "6$whale 1leapt [twice|three times] beside the 4$ship, for no 3reason, and 2grey 7skin 1came down like 4wallpaper.",
+  "A 5harpoon 1missed 6$whale by the 3width of a 7herring. She 1went on 1eating 8krill, but further 3north.",
+]
+
+// These are told only after it.
+pub const whale_remembered: List<Text> = [
+  "A 9whale with 6$whale's 2notched 5tail 1stopped here, 1called twice, and 1let fall a 4mouthful of 8krill.",
+  "The 2young 8whales are 1singing 6$whale's 5song, with the 3middle 2wrong, and 1scattering 7herring as they 1go.",
+  "The 4$ship 1stopped her 3engine where 6$whale was last 1seen, and the 4mate 1dropped in some 7bread and a 5[rose|carnation].",
+  "With no 6$whale to 1eat them, the 8krill 1grew 2old, which 2surprised them, and 1sank in 2pink 5drifts.",
+]
+
+// Nothing in a lean year is worth eating.
+pub const lean: List<Text> = [
+  "Some clay arrived. It was [grey|greyish|brown], and very like the clay of the year before, though there was slightly [less|more] of it.",
+  "The wind was [westerly|easterly|variable] and light, becoming moderate for part of an afternoon, and afterwards light.",
+  "[Eleven|Fourteen|Twenty-three] grains of desert dust were received, of which [two|three|five] were somewhat angular.",
+  "Nothing bloomed. Conditions for blooming were nearly met on the [ninth|twelfth|twentieth], but it clouded over.",
+  "A piece of pumice, having floated for [three|four|seven] years, stopped. It is the size of a smaller piece of pumice.",
+  "The $ship passed on schedule, carrying [gravel|envelopes|roof slates], and dropped one cinder of the usual kind.",
+  "The temperature at the surface was [eleven|twelve] degrees. It was taken again later, and had been correct.",
+  "There was fog. When it lifted, everything was found to be where it had been, and the fog came back.",
+  "A flake of [grey|white|buff] paint came off a buoy. The buoy is due to be looked at in [four|six] years.",
+  "It rained on the sea for [three|five|eight] days, to no measurable effect. The rain was of average wetness.",
+  "The tide came in and went out again twice daily. No exceptions were reported.",
+  "A speck of iron arrived from outer space, after four billion years. It is [round|nearly round].",
+  "An iceberg let go of one pebble, which landed flat side down, a little to the [left|right] of another pebble.",
+  "A [shirt|coat|trouser] button sank. It has [two|four] holes, evenly spaced, and a shallow rim running all the way round.",
+  "Silt fell at the expected rate. For a time it seemed to be falling faster, but this was an error.",
+  "A swell of [two|three] feet was observed, and then a second, and so on.",
+  "The salt content of the water remained thirty-five parts in a thousand, the other parts being water.",
+  "A cloud went over that did not resemble anything. It was followed at an interval by [a similar cloud|no others].",
+  "The harbour committee met to consider dredging, and agreed to meet again. Some sand was disturbed by the ferry.",
+  "A washer, of the [half-inch|quarter-inch] size, was lost from the $ship. A spare was found and fitted.",
+  "A volcano a long way off was thought to be about to do something. A little ash came, and that proved to be it.",
+  "The calm continued. The days grew longer, by the customary amounts, and later shorter.",
+]

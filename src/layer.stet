@@ -1,0 +1,106 @@
+// One year on the seabed: what fell, where the herds walked, and who ate what.
+// Only this module can change a layer, so its claims hold for any way that the herds behave.
+import ./mud { Eater, Fall, PigId }
+import ./seabed { Current, Place }
+
+pub type HerdId = Size
+
+// A herd's walk in one year. Its members don't change until the year is over.
+pub data Trail { herd: HerdId, members: List<PigId>, path: Route }
+
+// The grounds that a herd has stood on, beginning with where it woke.
+pub type Route = List<Place> where it.size > 0
+
+pub fn Trail.place(self) -> Place { @path[@path.size - 1] }
+
+pub type Layer {
+  pub readonly current: Current,
+  pub readonly falls: List<Fall>,  // oldest first
+  pub readonly trails: List<Trail>,
+}
+  // A herd walks one ground at a time, and always upcurrent.
+  claim every trail in @trails {
+    every at in 1..trail.path.size { @current.is_step_against(trail.path[at - 1], trail.path[at]) }
+  }
+
+  // Whoever ate a word was in a herd that walked to where the word fell.
+  claim every fall in @falls {
+    every word in fall.words {
+      if word.eater is some(eater) {
+        eater.trail < @trails.size
+          and @trails[eater.trail].members.has(eater.pig)
+          and @trails[eater.trail].path.has(fall.place)
+      }
+    }
+  }
+
+  // A tasteless word stays in the mud.
+  claim every fall in @falls {
+    every word in fall.words {
+      if word.richness == 0 { word.eater is none }
+    }
+  }
+
+pub fn Layer.new(current: Current) -> Layer { Layer { current, falls: [], trails: [] } }
+
+pub fn Layer.start_trail(edit self, herd: HerdId, members: [PigId], place: Place) {
+  claim @falls == old @falls
+
+  @trails.push(Trail { herd, members, path: [place] })
+}
+
+pub fn Layer.settle(edit self, fall: Fall) {
+  require fall.words.all(word => word.eater is none)
+  claim @falls == old @falls + [fall]
+
+  @falls.push(fall)
+}
+
+pub fn Layer.walk(edit self, trail: Size, to: Place) {
+  require trail < @trails.size
+  require @current.is_step_against(@trails[trail].place(), to)
+  claim @falls == old @falls
+  claim @trails[trail].path == (old @trails)[trail].path + [to]
+
+  @trails[trail].path.push(to)
+}
+
+// Has a sea pig eat the richest word of the fall that its herd is standing on, and returns that
+// word's position. Returns none if nothing there is worth eating.
+pub fn Layer.feed(edit self, eater: Eater, fall: Size) -> Size? {
+  require eater.trail < @trails.size and fall < @falls.size
+  require @trails[eater.trail].members.has(eater.pig)
+  require @trails[eater.trail].place() == @falls[fall].place
+  claim result == (old @falls)[fall].next_bite()
+
+  // That word is credited to this eater. No other word changes hands, and none is lost or altered.
+  claim @falls.size == (old @falls).size
+  claim every at, before in old @falls {
+    @falls[at].words.size == before.words.size and every position, word in before.words {
+      @falls[at].words[position].text == word.text
+        and @falls[at].words[position].eater
+          == if at == fall and result == position { eater } else { word.eater }
+    }
+  }
+
+  position = try @falls[fall].next_bite()
+  @falls[fall].words[position].eater = eater
+  position
+}
+
+// Finds the newest fall that still has food, and that a herd can smell from where it stands.
+pub fn Layer.freshest_fall(self, nose: Place) -> Size? {
+  claim every at, fall in @falls {
+    if fall.has_food() and @current.carries_scent(fall.place, nose) {
+      result is some(found) and found >= at
+    }
+  }
+
+  claim if result is some(found) {
+    found < @falls.size
+      and @falls[found].has_food()
+      and @current.carries_scent(@falls[found].place, nose)
+  }
+
+  @falls.find_last_where(fall => fall.has_food() and @current.carries_scent(fall.place, nose))
+}

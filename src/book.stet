@@ -1,0 +1,19 @@
+// Puts the pages in order.
+import ./core
+import ./history { History }
+import ./seabed
+
+// Passes the book to `add` a piece at a time.
+pub fn write<E>(history: History, add: fn([u8]) fails E) {
+  add(title_page(history))
+  for year in reverse history.years { add("\n" + core.draw(year.number, year.layer)) }
+}
+
+fn title_page(history: History) -> Text {
+  """
+    WHAT THE HERD LEFT UNEATEN
+    Core no. {history.seed}, being {history.years.size.with_noun("year", "years")} of the deep seabed
+
+    {seabed.chart()}
+    """
+}

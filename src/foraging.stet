@@ -1,0 +1,55 @@
+// How herds behave from month to month: they follow the freshest scent, and eat until they're full.
+import random { Rng }
+import ./layer { Layer }
+import ./mud { Eater, PigId }
+import ./seabed
+
+const chance_to_trudge = 0.75
+const chance_to_wander = 0.07
+const chance_to_bite = 0.7
+
+// One year's foraging. `appetite` is the most words that a sea pig will eat in it.
+pub type Foraging { appetite: Int, words_eaten: Map<PigId, Int> = Map() }
+
+pub fn Foraging.new(appetite: Int) -> Foraging { Foraging { appetite } }
+
+pub fn Foraging.pass_month(edit self, edit layer: Layer, edit rng: Rng) {
+  // Herds that share a fall take their bites in no fixed order.
+  var diners = List<(Eater, Size)>()
+  for trail in 0..layer.trails.size {
+    hungry = layer.trails[trail].members.filter(pig => (@words_eaten.get(pig) else 0) < @appetite)
+    if hungry.is_empty() { continue }
+    fall = approach_food(edit layer, trail, edit rng) else continue
+    for pig in hungry {
+      if rng.chance(chance_to_bite) { diners.push((Eater { pig, trail }, fall)) }
+    }
+  }
+
+  rng.shuffle(edit diners)
+  for (eater, fall) in diners {
+    if layer.feed(eater, fall) is not none { @words_eaten.increment(eater.pig) }
+  }
+}
+
+// Moves a herd by at most one step, and returns the fall that it's after if it's now standing
+// there.
+fn approach_food(edit layer: Layer, trail: Size, edit rng: Rng) -> Size? {
+  here = layer.trails[trail].place()
+  fall = layer.freshest_fall(here) else {
+    if rng.chance(chance_to_wander) { wander(edit layer, trail, edit rng) }
+    return none
+  }
+
+  goal = layer.falls[fall].place
+  if here != goal and rng.chance(chance_to_trudge) {
+    layer.walk(trail, seabed.step_toward(here, goal))
+  }
+
+  if layer.trails[trail].place() == goal { fall } else { none }
+}
+
+fn wander(edit layer: Layer, trail: Size, edit rng: Rng) {
+  here = layer.trails[trail].place()
+  ways = seabed.places().filter(to => layer.current.is_step_against(here, to))
+  if rng.choice(ways) is some(to) { layer.walk(trail, to) }
+}

@@ -31,6 +31,27 @@ pub fn Foraging.pass_month(edit self, edit layer: Layer, edit rng: Rng) {
   }
 }
 
+// Nobody is full while there's whale, and nobody dawdles. Each herd that can smell it hurries
+// there, and they take a word each in turn until there's no food left.
+pub fn feast(edit layer: Layer, fall: Size, edit rng: Rng) {
+  goal = layer.falls[fall].place
+  var diners = List<Eater>()
+  for trail in 0..layer.trails.size {
+    if not layer.current.carries_scent(goal, layer.trails[trail].place()) { continue }
+    while layer.trails[trail].place() != goal {
+      layer.walk(trail, seabed.step_toward(layer.trails[trail].place(), goal))
+    }
+
+    for pig in layer.trails[trail].members { diners.push(Eater { pig, trail }) }
+  }
+
+  if diners.is_empty() { panic("the whale fell where no herd could reach it") }
+  while layer.falls[fall].has_food() {
+    rng.shuffle(edit diners)
+    for eater in diners { _ = layer.feed(eater, fall) }
+  }
+}
+
 // Moves a herd by at most one step, and returns the fall that it's after if it's now standing
 // there.
 fn approach_food(edit layer: Layer, trail: Size, edit rng: Rng) -> Size? {

@@ -9,7 +9,7 @@ import ./seabed { Current, Place }
 
 pub type YearCount = Int where it >= 1, "must be at least 1"
 
-pub type Weather = lean | rich
+pub type Weather = lean | rich | whale_fall
 
 // Years are numbered from 1.
 pub data Year { number: Int, weather: Weather, layer: Layer, events: List<Event> }
@@ -26,7 +26,10 @@ type World {
 
 pub fn simulate(seed: Int, year_count: YearCount) -> History {
   var world = World(seed), years = List<Year>()
-  for number in 1..=year_count { years.push(world.run_year(number)) }
+
+  // The whale dies in the middle part of the history, so that there's news of her on both sides.
+  whale_year = world.rng.between(year_count / 3 + 1, year_count - year_count / 4)
+  for number in 1..=year_count { years.push(world.run_year(number, number == whale_year)) }
   History { seed, years, roll: world.population.roll }
 }
 
@@ -41,43 +44,44 @@ fn World.new(seed: Int) -> World {
   }
 }
 
-fn World.run_year(edit self, number: Int) -> Year {
-  @change_weather()
+fn World.run_year(edit self, number: Int, is_whale_year: Bool) -> Year {
+  @change_weather(is_whale_year)
   var layer = Layer(@current)
   events = @population.begin_year(edit layer, edit @rng)
-  var foraging = Foraging(@rng.between(1, 2))
-  news_months = @choose_news_months()
-  for month in Month.all {
-    if news_months.has(month) { layer.settle(@next_fall(month, layer)) }
-    foraging.pass_month(edit layer, edit @rng)
+  match @weather {
+    :lean => @pass_months(edit layer, @rng.between(1, 2))
+    :rich => @pass_months(edit layer, @rng.between(2, 3))
+    :whale_fall => @drop_whale(edit layer)
   }
 
   @population.end_year(layer)
   Year { number, weather: @weather, layer, events }
 }
 
-fn World.change_weather(edit self) {
+fn World.change_weather(edit self, is_whale_year: Bool) {
   // The current swings by at least a right angle, or every herd would end up against one edge.
   @current = Current.all[(Int(@current) + @rng.between(2, 6)) % Current.all.size]
 
   // Lean years tend to come in runs.
-  @weather = if @rng.chance(if @weather is :lean { 0.4 } else { 0.22 }) { :lean } else { :rich }
+  is_lean = @rng.chance(if @weather is :lean { 0.4 } else { 0.22 })
+  @weather = if is_whale_year { :whale_fall } else if is_lean { :lean } else { :rich }
 }
 
-// Nothing falls in the last two months, which gives the herds time to reach the last fall.
-fn World.choose_news_months(edit self) -> List<Month> {
-  count = match @weather {
-    :lean => @rng.between(1, 2)
-    :rich => @rng.between(2, 3)
+fn World.pass_months(edit self, edit layer: Layer, fall_count: Size) {
+  // Nothing falls in the last two months, which gives the herds time to reach the last fall.
+  news_months = @rng.sample(Month.all[..10], fall_count)
+  var appetites = Foraging(@rng.between(1, 2))
+  for month in Month.all {
+    if news_months.has(month) { layer.settle(@next_fall(month, layer)) }
+    appetites.pass_month(edit layer, edit @rng)
   }
-
-  @rng.sample(Month.all[..10], count)
 }
 
 fn World.next_fall(edit self, month: Month, layer: Layer) -> Fall {
-  words = match @weather {
-    :lean => @surface.lean_news(edit @rng)
-    :rich => @surface.rich_news(month, edit @rng)
+  words = if @weather is :lean {
+    @surface.lean_news(edit @rng)
+  } else {
+    @surface.rich_news(month, edit @rng)
   }
 
   // Most news falls where some herd can smell it. The rest may survive whole, as a sample of what
@@ -85,6 +89,15 @@ fn World.next_fall(edit self, month: Month, layer: Layer) -> Fall {
   var grounds = seabed.places()
   if @rng.chance(0.8) { grounds.retain(place => herds_in_reach(layer, place) > 0) }
   Fall { month, place: pick(grounds, edit @rng), words }
+}
+
+// The whale is the year's only news, and lands where as many herds as possible can reach her.
+fn World.drop_whale(edit self, edit layer: Layer) {
+  var grounds = seabed.places()
+  @rng.shuffle(edit grounds)
+  place = grounds.max_by(ground => herds_in_reach(layer, ground)) else panic("there's no seabed")
+  layer.settle(Fall { month: :march, place, words: @surface.whale_fall(edit @rng) })
+  foraging.feast(edit layer, 0, edit @rng)
 }
 
 fn herds_in_reach(layer: Layer, place: Place) -> Int {

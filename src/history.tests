@@ -1,3 +1,5 @@
+import ./core
+
 test "each herd wakes where it stopped the year before" (seed: Int) {
   var stopped = Map<Int, Place>()
   for year in simulate(seed, 12).years {
@@ -16,5 +18,17 @@ test "lean years lose nothing, and no word goes before a richer one" (seed: Int)
         expect fall.words.all(left => left.eater is not none or left.richness <= word.richness)
       }
     }
+  }
+}
+
+test "however short a history is, one whale falls, and only four words are left" (seed: Int) {
+  for year_count in [1, 2, 3, 9] {
+    [feast] = simulate(seed, year_count).years.filter(year => year.weather is :whale_fall) else {
+      panic("there isn't exactly one whale")
+    }
+
+    left = feast.layer.falls.flat_map(fall => fall.words.filter(word => word.eater is none))
+    expect left.map(word => word.text).join(" ") == "and then, slowly, the"
+    expect core.draw(feast.number, feast.layer).contains("and then, slowly, the")
   }
 }

@@ -6,6 +6,9 @@ import ./stories
 const whale_names: List<Text> = ["Augusta", "Marguerite", "Perpetua", "Halcyon", "Dorothea"]
 const ship_names: List<Text> = ["Patience", "Constance", "Kittiwake", "Marigold", "Provider"]
 
+// Not even whale oil can make a sea pig eat these.
+const unpalatable: List<Text> = ["and", "then,", "slowly,", "the"]
+
 // Deals phrases in a random order, and repeats none until all have been dealt.
 pub type Deck { cards: List<Text>, undealt: List<Text> = [] }
 
@@ -90,4 +93,15 @@ pub fn Surface.rich_news(edit self, month: Month, edit rng: Rng) -> List<Word> {
 pub fn Surface.lean_news(edit self, edit rng: Rng) -> List<Word> {
   story = @lean.deal(edit rng)
   @tell(story, edit rng)
+}
+
+// Tells of the whale's death. From now on, the news only remembers her.
+pub fn Surface.whale_fall(edit self, edit rng: Rng) -> List<Word> {
+  @whale_news = Deck(stories.whale_remembered)
+  var words = @tell(pick(stories.whale_fall, edit rng), edit rng)
+  for edit word in words {
+    if word.richness == 0 and not unpalatable.has(word.text) { word.richness = 1 }
+  }
+
+  words
 }

@@ -47,3 +47,14 @@ test "a deck deals every card before it repeats one" (seed: Int) {
     expect dealt.sorted() == stories.lean.sorted()
   }
 }
+
+test "the whale has more food in her than any three other stories" (seed: Int) {
+  var rng = random.new(seed), surface = Surface(edit rng)
+  whale = surface.whale_fall(edit rng)
+  expect whale.all(word => is_plain(word))
+  for story in rich_stories() {
+    words = surface.tell(story, edit rng)
+    expect 3 * words.count(word => word.is_food()) < whale.count(word => word.is_food())
+    expect 3 * words.sum(word => Int(word.richness)) < whale.sum(word => Int(word.richness))
+  }
+}

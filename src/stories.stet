@@ -95,3 +95,12 @@ pub const lean: List<Text> = [
   "A volcano a long way off was thought to be about to do something. A little ash came, and that proved to be it.",
   "The calm continued. The days grew longer, by the customary amounts, and later shorter.",
 ]
+
+// The greatest feast. Each of these uses "and", "then,", "slowly," and "the" only once, since the
+// whale's oil makes every other word edible. Those four come before any name or choice, so that
+// they always fall on one line.
+pub const whale_fall: List<Text> = [
+  "After ninety 5summers of 4singing she 1rose once more, for a 3look at some 5stars. Her 2grown 7calf 1kept beside her until 4morning. Every 5bird for forty 3miles 1sat down on 2flat 3water, and then, slowly, the 9whale called 9$whale 1rolled over, 1let go her 2last 2warm 6breath, 1sank through two 3miles of 4evening with her 6arms out, 1bringing us a hundred 4tons of 9blubber, 9marrow, 8oil, 9heart, 7everything she had ever been 1given.",
+  "It was a 2mild 4night, with no 3ship in 3sight. She had 1crossed every 5ocean, 1raised eleven 7calves, 1carried a 2broken 5harpoon for sixty 3years without 1mentioning it. She 1sang one 2low 6note that was 1heard on three 4coasts, and then, slowly, the 2great 9whale 9$whale 1came down, 2wide as a 5cathedral, 1trailing 2silver 4bubbles, to 1lay her 9blubber, her 8tongue, her 2sweet 2enormous 9bones before us like a 7table 1set for 6everyone.",
+  "All that 4winter her 6family 1swam at her 3pace, 1lifting her by 3turns to 1breathe. On a 2bright 2cold 4morning she 1asked them to 1stop. They 1stayed in a 5ring until her 2last 6spout had 1blown away as a 2small, 2wet, 2perfect 5rainbow, and then, slowly, the 2oldest 9whale alive, 9$whale, 1began her 2longest 5dive, 1taking with her ninety 3years of 8krill, forty 4barrels of 2golden 9oil, a 9heart as 2big as a 4boat, every 7song she 1knew.",
+]

@@ -47,14 +47,14 @@ fn World.new(seed: Int) -> World {
 fn World.run_year(edit self, number: Int, is_whale_year: Bool) -> Year {
   @change_weather(is_whale_year)
   var layer = Layer(@current)
-  events = @population.begin_year(edit layer, edit @rng)
+  var events = @population.begin_year(edit layer, edit @rng)
   match @weather {
     :lean => @pass_months(edit layer, @rng.between(1, 2))
     :rich => @pass_months(edit layer, @rng.between(2, 3))
     :whale_fall => @drop_whale(edit layer)
   }
 
-  @population.end_year(layer)
+  events.append(@population.end_year(layer, edit @rng))
   Year { number, weather: @weather, layer, events }
 }
 

@@ -104,3 +104,7 @@ pub fn Layer.freshest_fall(self, nose: Place) -> Size? {
 
   @falls.find_last_where(fall => fall.has_food() and @current.carries_scent(fall.place, nose))
 }
+
+pub fn Layer.words_eaten_by(self, pig: PigId) -> Int {
+  @falls.sum(fall => fall.words.count(word => word.eater?.pig == pig))
+}

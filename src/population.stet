@@ -7,19 +7,33 @@ import ./news { pick }
 import ./seabed { Current, Place }
 
 const min_herds = 3
+const lonely_size = 2   // A herd this small joins another, if they meet.
+const crowded_size = 7  // A herd this large divides.
+const chance_of_young_per_word = 0.11
+const years_to_starve = 4
 
 // Something that befell a herd, other than walking and eating. An event has no place of its own.
 // An arrival is at the start of that year's trail and everything else is at its end, so an event
 // can't put a herd where it wasn't.
 pub data Event { herd: HerdId, kind: EventKind }
 
-pub type EventKind = arrived
+pub type EventKind =
+  | arrived
+  | born(pig: PigId, parent: PigId)
+  | died(pig: PigId, cause: Cause)
+  | died_out
+  | joined(other: HerdId, movers: List<PigId>)
+  | divided(new_herd: HerdId, movers: List<PigId>)  // The first of the movers leads them.
+
+pub type Cause = age | hunger
 
 // Everyone's name, by id.
 pub data Roll { pigs: List<Text> = [], herds: List<Text> = [] }
 
-type Pig { id: PigId }
+type Pig { id: PigId, years_left: Int, hungry_years: Int = 0 }
 type Herd { id: HerdId, place: Place, members: List<Pig> }
+
+fn ids(pigs: [Pig]) -> List<PigId> { pigs.map(pig => pig.id) }
 
 pub type Population {
   pub readonly roll: Roll = Roll {},
@@ -40,20 +54,99 @@ pub fn Population.new(edit rng: Rng) -> Population {
 pub fn Population.begin_year(edit self, edit layer: Layer, edit rng: Rng) -> List<Event> {
   var events = List<Event>()
   while @herds.size < min_herds {
-    members = List.filled_by(rng.between(3, 5), _ => @new_pig())
+    members = List.filled_by(rng.between(3, 5), _ => @new_pig(rng.between(3, 13)))
     herd = @found_herd(pick(downcurrent_edge(layer.current), edit rng), members)
     events.push(Event { herd, kind: :arrived })
   }
 
-  for herd in @herds {
-    layer.start_trail(herd.id, herd.members.map(pig => pig.id), herd.place)
-  }
+  for herd in @herds { layer.start_trail(herd.id, ids(herd.members), herd.place) }
 
   events
 }
 
-pub fn Population.end_year(edit self, layer: Layer) {
-  for index, trail in layer.trails { @herds[index].place = trail.place() }
+// Settles each herd's affairs where its trail ended, and returns what happened, in order.
+pub fn Population.end_year(edit self, layer: Layer, edit rng: Rng) -> List<Event> {
+  var events = List<Event>()
+  for index, trail in layer.trails {
+    @herds[index].place = trail.place()
+    @grow_older(index, layer, edit events, edit rng)
+  }
+
+  @join_lonely_herds(edit events)
+  @herds.retain(herd => not herd.members.is_empty())
+  @divide_crowded_herds(edit events, edit rng)
+  events
+}
+
+fn Population.grow_older(
+  edit self,
+  index: Size,
+  layer: Layer,
+  edit events: List<Event>,
+  edit rng: Rng,
+) {
+  herd = @herds[index].id
+  var survivors = List<Pig>(), young = List<Pig>()
+  for before in replace(edit @herds[index].members, []) {
+    words = layer.words_eaten_by(before.id)
+    pig = Pig {
+      ..before,
+      years_left: before.years_left - 1,
+      hungry_years: if words == 0 { before.hungry_years + 1 } else { 0 },
+    }
+
+    if cause_of_death(pig, edit rng) is some(cause) {
+      events.push(Event { herd, kind: :died(pig.id, cause) })
+      continue
+    }
+
+    survivors.push(pig)
+    if rng.chance(F64(words) * chance_of_young_per_word) {
+      child = @new_pig(rng.between(7, 16))
+      events.push(Event { herd, kind: :born(child.id, pig.id) })
+      young.push(child)
+    }
+  }
+
+  if survivors.is_empty() { events.push(Event { herd, kind: :died_out }) }
+  @herds[index].members = survivors + young
+}
+
+fn cause_of_death(pig: Pig, edit rng: Rng) -> Cause? {
+  if pig.years_left == 0 { return :age }
+  if pig.hungry_years >= years_to_starve and rng.chance(0.3) { :hunger } else { none }
+}
+
+// This leaves a herd that has joined another in the list, with no members.
+fn Population.join_lonely_herds(edit self, edit events: List<Event>) {
+  for index in 0..@herds.size {
+    lonely = @herds[index]
+    if not (1 <= lonely.members.size <= lonely_size) { continue }
+    host = @herds.find_where(other => can_take_in(other, lonely)) else continue
+    events.push(Event { herd: lonely.id, kind: :joined(@herds[host].id, ids(lonely.members)) })
+    movers = replace(edit @herds[index].members, [])
+    @herds[host].members.append(movers)
+  }
+}
+
+fn can_take_in(host: Herd, guests: Herd) -> Bool {
+  host.id != guests.id
+    and host.place == guests.place
+    and host.members.size >= guests.members.size
+    and host.members.size + guests.members.size < crowded_size
+}
+
+fn Population.divide_crowded_herds(edit self, edit events: List<Event>, edit rng: Rng) {
+  herd_count = @herds.size
+  for index in 0..herd_count {
+    size = @herds[index].members.size
+    if size < crowded_size { continue }
+    rng.shuffle(edit @herds[index].members)
+    var movers = @herds[index].members.split_off(size - size / 2)
+    movers.sort_by(pig => pig.id)  // The eldest leads.
+    new_herd = @found_herd(@herds[index].place, movers)
+    events.push(Event { herd: @herds[index].id, kind: :divided(new_herd, ids(movers)) })
+  }
 }
 
 fn downcurrent_edge(current: Current) -> List<Place> {
@@ -62,9 +155,9 @@ fn downcurrent_edge(current: Current) -> List<Place> {
   })
 }
 
-fn Population.new_pig(edit self) -> Pig {
+fn Population.new_pig(edit self, years_left: Int) -> Pig {
   @roll.pigs.push(@pig_names.next())
-  Pig { id: @roll.pigs.size - 1 }
+  Pig { id: @roll.pigs.size - 1, years_left }
 }
 
 fn Population.found_herd(edit self, place: Place, take members: List<Pig>) -> HerdId {

@@ -11,6 +11,9 @@ const lonely_size = 2   // A herd this small joins another, if they meet.
 const crowded_size = 7  // A herd this large divides.
 const chance_of_young_per_word = 0.11
 const years_to_starve = 4
+const chance_of_crab = 0.13  // for each herd, each year
+
+pub type CrabId = Size
 
 // Something that befell a herd, other than walking and eating. An event has no place of its own.
 // An arrival is at the start of that year's trail and everything else is at its end, so an event
@@ -24,13 +27,19 @@ pub type EventKind =
   | died_out
   | joined(other: HerdId, movers: List<PigId>)
   | divided(new_herd: HerdId, movers: List<PigId>)  // The first of the movers leads them.
+  | crab_sheltered(crab: CrabId, host: PigId)
+  | crab_grown(crab: CrabId, host: PigId)
+  | crab_orphaned(crab: CrabId, dead_host: PigId, new_host: PigId?)
 
 pub type Cause = age | hunger
 
 // Everyone's name, by id.
-pub data Roll { pigs: List<Text> = [], herds: List<Text> = [] }
+pub data Roll { pigs: List<Text> = [], herds: List<Text> = [], crabs: List<Text> = [] }
 
-type Pig { id: PigId, years_left: Int, hungry_years: Int = 0 }
+// A young king crab, which hides under a sea pig until it's too big to be eaten.
+type Lodger { crab: CrabId, years_to_grow: Int }
+
+type Pig { id: PigId, years_left: Int, hungry_years: Int = 0, lodger: Lodger? = none }
 type Herd { id: HerdId, place: Place, members: List<Pig> }
 
 fn ids(pigs: [Pig]) -> List<PigId> { pigs.map(pig => pig.id) }
@@ -40,12 +49,14 @@ pub type Population {
   herds: List<Herd> = [],
   pig_names: Register,
   herd_names: Register,
+  crab_names: Register,
 }
 
 pub fn Population.new(edit rng: Rng) -> Population {
   Population {
     pig_names: Register(names.pigs, edit rng),
     herd_names: Register(names.herds, edit rng),
+    crab_names: Register(names.crabs, edit rng),
   }
 }
 
@@ -69,7 +80,9 @@ pub fn Population.end_year(edit self, layer: Layer, edit rng: Rng) -> List<Event
   var events = List<Event>()
   for index, trail in layer.trails {
     @herds[index].place = trail.place()
+    @raise_crabs(index, edit events)
     @grow_older(index, layer, edit events, edit rng)
+    if rng.chance(chance_of_crab) { @shelter_new_crab(index, edit events, edit rng) }
   }
 
   @join_lonely_herds(edit events)
@@ -86,7 +99,7 @@ fn Population.grow_older(
   edit rng: Rng,
 ) {
   herd = @herds[index].id
-  var survivors = List<Pig>(), young = List<Pig>()
+  var survivors = List<Pig>(), young = List<Pig>(), orphans = List<(Lodger, PigId)>()
   for before in replace(edit @herds[index].members, []) {
     words = layer.words_eaten_by(before.id)
     pig = Pig {
@@ -97,6 +110,7 @@ fn Population.grow_older(
 
     if cause_of_death(pig, edit rng) is some(cause) {
       events.push(Event { herd, kind: :died(pig.id, cause) })
+      if pig.lodger is some(lodger) { orphans.push((lodger, pig.id)) }
       continue
     }
 
@@ -108,6 +122,11 @@ fn Population.grow_older(
     }
   }
 
+  for (lodger, dead_host) in orphans {
+    new_host = shelter(edit survivors, lodger, edit rng)
+    events.push(Event { herd, kind: :crab_orphaned(lodger.crab, dead_host, new_host) })
+  }
+
   if survivors.is_empty() { events.push(Event { herd, kind: :died_out }) }
   @herds[index].members = survivors + young
 }
@@ -115,6 +134,38 @@ fn Population.grow_older(
 fn cause_of_death(pig: Pig, edit rng: Rng) -> Cause? {
   if pig.years_left == 0 { return :age }
   if pig.hungry_years >= years_to_starve and rng.chance(0.3) { :hunger } else { none }
+}
+
+fn Population.raise_crabs(edit self, index: Size, edit events: List<Event>) {
+  herd = @herds[index].id
+  for edit pig in @herds[index].members {
+    lodger = pig.lodger else continue
+    if lodger.years_to_grow > 1 {
+      pig.lodger = Lodger { ..lodger, years_to_grow: lodger.years_to_grow - 1 }
+    } else {
+      events.push(Event { herd, kind: :crab_grown(lodger.crab, pig.id) })
+      pig.lodger = none
+    }
+  }
+}
+
+fn Population.shelter_new_crab(edit self, index: Size, edit events: List<Event>, edit rng: Rng) {
+  lodger = Lodger { crab: @roll.crabs.size, years_to_grow: rng.between(2, 4) }
+  host = shelter(edit @herds[index].members, lodger, edit rng) else return
+  @roll.crabs.push(@crab_names.next())
+  events.push(Event { herd: @herds[index].id, kind: :crab_sheltered(lodger.crab, host) })
+}
+
+// Puts the crab under a sea pig that has room, if there is one, and returns that host.
+fn shelter(edit pigs: [Pig], lodger: Lodger, edit rng: Rng) -> PigId? {
+  var vacant = List<Size>()
+  for at, pig in pigs {
+    if pig.lodger is none { vacant.push(at) }
+  }
+
+  host = try rng.choice(vacant)
+  pigs[host].lodger = lodger
+  pigs[host].id
 }
 
 // This leaves a herd that has joined another in the list, with no members.

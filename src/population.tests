@@ -32,6 +32,10 @@ fn apply(event: Event, edit herd_of: Map<PigId, HerdId>) {
       expect herd_of.get(pig) == event.herd
       herd_of[pig] = other
     }
+    :crab_sheltered(_, host) | :crab_grown(_, host) | :crab_orphaned(_, _, some(host)) => {
+      expect herd_of.get(host) == event.herd
+    }
+    :crab_orphaned(_, dead_host, none) => { expect not herd_of.has(dead_host) }
   }
 }
 
@@ -42,4 +46,22 @@ test "in a long history, herds divide, join and die out, and the plain never get
   expect kinds.any(kind => kind is :joined(_, _))
   expect kinds.any(kind => kind is :died_out)
   expect years.all(year => min_herds <= year.layer.trails.size <= 8)
+}
+
+test "a crab has one living host at a time, and a host has one crab" (seed: Int) {
+  var crab_of = Map<PigId, CrabId>()
+  for year in history.simulate(seed, 30).years {
+    for event in year.events {
+      if event.kind is :crab_grown(crab, host) | :crab_orphaned(crab, host, _) {
+        expect crab_of.swap_remove(host) == crab
+      }
+
+      if event.kind is :crab_sheltered(crab, host) | :crab_orphaned(crab, _, some(host)) {
+        expect not crab_of.has(host) and not crab_of.values().has(crab)
+        crab_of[host] = crab
+      }
+    }
+
+    expect not year.events.any(event => event.kind is :died(pig, _) and crab_of.has(pig))
+  }
 }

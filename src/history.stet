@@ -16,6 +16,10 @@ pub data Year { number: Int, weather: Weather, layer: Layer, events: List<Event>
 
 pub data History { seed: Int, years: List<Year>, roll: Roll }
 
+pub fn History.greatest_feast(self) -> read Year {
+  @years.first_where(year => year.weather is :whale_fall) else panic("no whale fell")
+}
+
 type World {
   rng: Rng,
   surface: Surface,

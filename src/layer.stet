@@ -108,3 +108,9 @@ pub fn Layer.freshest_fall(self, nose: Place) -> Size? {
 pub fn Layer.words_eaten_by(self, pig: PigId) -> Int {
   @falls.sum(fall => fall.words.count(word => word.eater?.pig == pig))
 }
+
+pub fn Layer.words_fallen(self) -> Int { @falls.sum(fall => fall.words.size) }
+
+pub fn Layer.words_eaten(self) -> Int {
+  @falls.sum(fall => fall.words.count(word => word.eater is not none))
+}

@@ -1,24 +1,55 @@
 // Puts the pages in order.
 import ./core
 import ./history { History }
+import ./lives
 import ./notes { Surveyor }
+import ./prose { page_width, paragraph }
 import ./seabed
+
+const preface = """
+  News from the surface sinks as marine snow and settles in sentences. The sea pigs smell it coming,
+  trudge upcurrent toward the freshest fall, and eat it, richest words first. What follows is the
+  rest. The newest year is on top, as it was in the mud. Beside each fall I have put its month and
+  its ground, which may be found on this chart. North is up.
+  """
+
+const key_to_the_lives = """
+  Every word that is missing from the core is here, under the name of whoever ate it. Each has the
+  address of its gap: b14 is line b of that year, starting under the fourteenth mark of the ruler.
+  Punctuation was swallowed with the word. With a pencil and a wet afternoon, the lost years can be
+  put back.
+  """
 
 // Passes the book to `add` a piece at a time.
 pub fn write<E>(history: History, add: fn([u8]) fails E) {
   add(title_page(history))
+  add(heading("THE CORE"))
   var surveyor = Surveyor(history)
   for year in reverse history.years {
     add("\n" + core.draw(year.number, year.layer))
     add(surveyor.note(year))
   }
+
+  add("\nBelow this the corer met older mud, and would go no further.\n")
+  add(heading("THE LIVES") + "\n" + running_text(key_to_the_lives))
+  for life in lives.gather(history) { add("\n" + life.page()) }
+  add("\n" + running_text(reckoning(history)))
 }
 
-fn title_page(history: History) -> Text {
-  """
-    WHAT THE HERD LEFT UNEATEN
-    Core no. {history.seed}, being {history.years.size.with_noun("year", "years")} of the deep seabed
+fn running_text(text: Str) -> Text { paragraph("", text.replace("\n", " ")) }
 
-    {seabed.chart()}
-    """
+fn heading(title: Str) -> Text { "\n\n" + (title + " ").pad_end(page_width, '=') + "\n" }
+
+fn title_page(history: History) -> Text {
+  span = history.years.size.with_noun("year", "years")
+  "WHAT THE HERD LEFT UNEATEN\nCore no. {history.seed}, being {span} of the deep seabed\n\n"
+    + running_text(preface)
+    + "\n"
+    + seabed.chart()
+}
+
+fn reckoning(history: History) -> Text {
+  fallen = history.years.sum(year => year.layer.words_fallen())
+  eaten = history.years.sum(year => year.layer.words_eaten())
+  "In all, {fallen} words fell. The sea pigs ate {eaten}, and {fallen - eaten} are still in the mud. Nothing has been lost. It is snowing again."
 }

@@ -1,6 +1,6 @@
 // Draws a year's layer as a slice of the core, with the newest fall on top.
 import ./layer { Layer }
-import ./mud { Word }
+import ./mud { PigId, Word }
 
 const margin_width = 19
 const mud_width = 54
@@ -43,4 +43,23 @@ pub fn draw(year_number: Int, layer: Layer) -> Text {
   }
 
   drawing + " ".repeat(margin_width) + "  +-" + "-".repeat(mud_width) + "-+\n"
+}
+
+// An eaten word, and the address of its gap, such as b14 for line b and column 14 of the ruler.
+pub data Credit { pig: PigId, word: Word, address: Text }
+
+pub fn credits(layer: Layer) -> List<Credit> {
+  var found = List<Credit>()
+  for index, line in lay_out(layer) {
+    var column = 1
+    for word in line.words {
+      if word.eater is some(eater) {
+        found.push(Credit { pig: eater.pig, word, address: "{line_letter(index)}{column}" })
+      }
+
+      column += word.text.size + 1
+    }
+  }
+
+  found
 }

@@ -1,0 +1,29 @@
+import ./mud { Word }
+
+fn credit(address: Str, text: Str, richness: Int) -> Credit {
+  Credit { pig: 0, word: Word { text, richness }, address }
+}
+
+test "a life lists its words by year, with their addresses" {
+  var life = Life { name: "Moll", habit: "Bowed to sponges.", children: ["Nib"], steps: 3 }
+  life.add_credit(2, credit("a5", "green", 2))
+  life.add_credit(2, credit("b14", "krill,", 8))
+  life.add_credit(11, credit("c1", "storm", 6))
+  expect life.page().lines() == [
+    "MOLL",
+    "  Parent of Nib. Bowed to sponges. Crossed three grounds, and ate three words,",
+    "  of which the best was 'krill'. Is down there still.",
+    "    year 2    a5 green  b14 krill,",
+    "    year 11   c1 storm",
+  ]
+}
+
+test "every sea pig has a life, even one that never ate" (seed: Int) {
+  past = history.simulate(seed, 10)
+  lives = gather(past)
+  expect lives.map(life => life.name) == past.roll.pigs
+  for life in lives {
+    expect life.deeds[0].starts_with("Born to ")
+      or life.deeds[0].starts_with("Came out of the dark")
+  }
+}

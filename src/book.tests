@@ -1,0 +1,56 @@
+// These tests hold the printed book to the spec's promises.
+import ./history
+import ./reader { between, number, read_book }
+
+type Span = Int where 1 <= it <= 25
+
+fn printed(past: History) -> Text {
+  var bytes = List<u8>()
+  write(past, piece => bytes.extend(piece))
+  bytes.into_text() else panic("the book isn't text")
+}
+
+fn check_words(past: History) {
+  book = printed(past)
+  var reading = read_book(book)
+  in_mud = reading.years.values().sum(year => year.lines.sum(line => line.text.words().count()))
+  eaten = reading.lives.sum(life => life.bites.size)
+  ending = book.last_bytes(200).replace("\n", " ")
+  expect ending.contains("{in_mud + eaten} words fell. The sea pigs ate {eaten}, and {in_mud} are")
+
+  reading.pencil_in()
+  expect reading.years.size == past.years.size
+  for year in past.years {
+    fallen = year.layer.falls.reversed().map(fall => fall.words.map(word => word.text).join(" "))
+    expect reading.years.get(year.number)?.falls() == fallen
+  }
+}
+
+test "the lives fill every gap exactly once, and give back all that fell" (seed: Int, span: Span) {
+  check_words(history.simulate(seed, span))
+}
+
+test "the year that lost the most reads only four words" (seed: Int, span: Span) {
+  reading = read_book(printed(history.simulate(seed, span)))
+  var lost = Map<Int, Int>()
+  for life in reading.lives {
+    for bite in life.bites { lost.increment(bite.year) }
+  }
+
+  most = lost.values().max() else panic("nothing was eaten")
+  for year, count in lost {
+    if count < most { continue }
+    left = reading.years.get(year)?.lines else panic("no such year")
+    expect left.map(line => line.text.trim()).join("") == "and then, slowly, the"
+  }
+}
+
+test "the book is plain text that fits the page" (seed: Int, span: Span) {
+  book = printed(history.simulate(seed, span))
+  expect book.is_ascii() and not book.bytes.any(byte => "[]$".has(byte))
+  expect book.lines().all(line => line.size <= 79)
+}
+
+test "a history long enough to run out of names still adds up" {
+  check_words(history.simulate(2, 300))
+}

@@ -1,6 +1,7 @@
 // These tests hold the printed book to the spec's promises.
 import ./history
-import ./reader { between, number, read_book }
+import ./reader { read_book }
+import ./travels { check_travels }
 
 type Span = Int where 1 <= it <= 25
 
@@ -30,6 +31,10 @@ test "the lives fill every gap exactly once, and give back all that fell" (seed:
   check_words(history.simulate(seed, span))
 }
 
+test "the notes and the lives agree on where every herd walked and ate" (seed: Int, span: Span) {
+  check_travels(read_book(printed(history.simulate(seed, span))))
+}
+
 test "the year that lost the most reads only four words" (seed: Int, span: Span) {
   reading = read_book(printed(history.simulate(seed, span)))
   var lost = Map<Int, Int>()
@@ -52,5 +57,7 @@ test "the book is plain text that fits the page" (seed: Int, span: Span) {
 }
 
 test "a history long enough to run out of names still adds up" {
-  check_words(history.simulate(2, 300))
+  past = history.simulate(2, 300)
+  check_words(past)
+  check_travels(read_book(printed(past)))
 }

@@ -9,18 +9,24 @@ const ship_names: List<Text> = ["Patience", "Constance", "Kittiwake", "Marigold"
 // Not even whale oil can make a sea pig eat these.
 const unpalatable: List<Text> = ["and", "then,", "slowly,", "the"]
 
-// Deals phrases in a random order, and repeats none until all have been dealt.
-pub type Deck { cards: List<Text>, undealt: List<Text> = [] }
+// Deals phrases in a random order. It repeats none until all have been dealt, and never soon.
+pub type Deck { cards: List<Text>, dealt: Size = 0 }
 
 pub fn Deck.new(cards: [Text]) -> Deck { Deck { cards } }
 
 pub fn Deck.deal(edit self, edit rng: Rng) -> Text {
-  if @undealt.is_empty() {
-    @undealt = @cards
-    rng.shuffle(edit @undealt)
+  at = @dealt % @cards.size
+  if @dealt == 0 {
+    rng.shuffle(edit @cards)
+  } else if at == 0 {
+    // Shuffling the halves apart keeps the cards that were just dealt away from the top.
+    half = @cards.size / 2
+    rng.shuffle(edit @cards[..half])
+    rng.shuffle(edit @cards[half..])
   }
 
-  @undealt.pop() else panic("a deck has no cards")
+  @dealt += 1
+  @cards[at]
 }
 
 pub fn pick<T: Copy>(items: [T], edit rng: Rng) -> T {

@@ -58,3 +58,9 @@ test "the whale has more food in her than any three other stories" (seed: Int) {
     expect 3 * words.sum(word => Int(word.richness)) < whale.sum(word => Int(word.richness))
   }
 }
+
+test "a deck never repeats a card soon, even across a shuffle" (seed: Int) {
+  var rng = random.new(seed), deck = Deck(stories.lean)
+  dealt = List.filled_by(100, _ => deck.deal(edit rng))
+  for at, card in dealt { expect not dealt[..at].last_items(10).has(card) }
+}

@@ -15,6 +15,10 @@ pub const winter: List<Text> = [
   "The 4keeper of the 3light 1burned his 2[Christmas|birthday] 8pudding, and 1threw it, with the 3dish, into the 4surf.",
   "Three 5storms 1arrived without a 3gap between them, and the 7[puffins|auks] that had 1ridden out two did not 1ride out the third.",
   "A 4wave as 2tall as a 3[church|barn] 1crossed the 4ocean with nobody to 1see it, and 1brought down a 2whole 5raft of 7[weed|barnacles].",
+  "The 4sea 1smoked with 3cold, the 4harbour 1froze, and they 1roasted an 9ox on the 4ice until the 3ice 1objected.",
+  "It 1snowed all 3night on the 2open 4water, and a 3skein of 7geese, 1losing 3track of which way was up, 1chose 2ours.",
+  "A 2giant 9squid, whom no 4professor had ever 1seen, 1died 2privately and with some 4satisfaction.",
+  "The 4cook of the 4$ship 1opened a 3barrel of 8[pork|beef] 1laid down in his 3grandfather's 3time, and 1ran with it to the 3rail.",
 ]
 
 pub const spring: List<Text> = [
@@ -27,6 +31,15 @@ pub const spring: List<Text> = [
   "Some 2tired 7[swallows|warblers] 1rested on the 3rigging of the 4$ship, and in the 3morning nearly all of them 1flew on.",
   "The 8copepods 1woke, 1rose, 1ate the 2entire 5spring, and 1sent down their 2small 6thanks in 5pellets.",
   "A 2young 9[minke|humpback] 1mistook a 3sandbar for the 3way 4home. The 4village 1pushed all 3night, and the 4ebb 1took it anyway.",
+  "The 7capelin 1rolled ashore to 1spawn, and the 2next 4tide 1took back the 6fathers, 2spent and 1shining.",
+  "The 3edge of the 4ice 1melted into 2green 8soup, and everything with a 4mouth 1came 3north to 1stand in it.",
+  "A 3cliff of 5guillemots 1laid 2ten 2thousand 2blue 8eggs, and a 4clap of 5thunder 1startled them all at once.",
+  "The 7larvaceans 1built their 2little 5houses of 6jelly each 3morning, and each 3evening 1let them 1go.",
+  "At 4Easter the 4priest 1blessed the 3boats with 8[buns|loaves] and 6primroses, and the 3wind 1blessed his 4hat.",
+  "A 2million 2newborn 7crabs 1went 1dancing at the 3surface, and 1outgrew their 2first 5suits in a 3week.",
+  "The 8salmon 1smelled 4home from a 2thousand 3miles off, and some were so 2glad that they 1forgot about the 5seals.",
+  "A 2late 5storm 1caught the 7bloom at its 3height and 1beat it to a 6cream, which 1lay on the 4water for [three|five] 3days.",
+  "The 4$ship 1sprang a 3leak and was 1lightened of [forty|sixty] 4sacks of 8[sugar,|barley,] one 5piano and the 3mate's 4opinions.",
 ]
 
 pub const summer: List<Text> = [
@@ -39,6 +52,15 @@ pub const summer: List<Text> = [
   "The 8krill 1shed their 2pink 5coats, all on the same 3[evening,|morning,] and 1swam off in 2larger ones.",
   "A 2great 8sunfish 1lay on its 3side 1admiring the 4[sky|clouds] for [thirty|twelve] 3years, and has now 1finished.",
   "A 4child on the 3ferry 1held out a 8[sandwich|bun|peach] to a 5dolphin, and 1let go too 2soon.",
+  "The 7flying 7fish had a 2wonderful 3season, apart from those who 1met the 5frigatebirds on the 3way up.",
+  "A 2whole 4island 1held a 8picnic on a 3sandbank, and had 1reached the 8[strawberries|trifle] when it 1remembered the 4tide.",
+  "The 2blue 7sailors, who are 5jellyfish and cannot 1steer, 1arrived in a 2splendid 4fleet at the 2wrong 3place.",
+  "5Lightning 1struck the 2flat 4sea on a 2hot 3night, and 1cooked a 2perfect 3circle of 8[mackerel|sprats].",
+  "The 6orcas 1taught their 4children to 1hunt, and the 4children 1dropped 2most of the 8[seal|lesson].",
+  "A 2basking 9shark 1reached the 3end of a 2long 4mouthful, 1begun in its 3youth, and 1sank with a 2full 6heart.",
+  "The 7sea 7butterflies 1flew under 3water all through the 2white 4nights, and 1left us their 2glass 5slippers.",
+  "A 2waterlogged 7[oak,|cedar,] three 3summers from its 4forest, 1gave up at last and 1came down 2sweet with 6worms.",
+  "Someone on the 4$ship 1read a 5letter twice, 1tore it 2small, and 1threw it after the 7[cherries|chocolates] it 1came with.",
 ]
 
 pub const autumn: List<Text> = [
@@ -51,6 +73,10 @@ pub const autumn: List<Text> = [
   "A 2long 5storm 1rolled up the 2golden 7sargassum, with all its 2tiny 6tenants, and 1put it away for the 3winter.",
   "An 2ancient 8turtle, who 1remembered 2wooden 4ships, 1took one more 4breath and 1found it was 2enough.",
   "A 9whale and a 8squid 1settled an 2old 4argument in the 3dark, and both 3sides of it 1reached us by 3[morning|Friday].",
+  "The 2young 7shearwaters 1left their 3burrows for the 2far 3side of the 4world, and the 2fattest 1got as far as here.",
+  "A 3barge of 8[pumpkins|turnips] 1turned over in the 3estuary, and they 1went to 4sea in a 2long 2solemn 4procession.",
+  "The 2harvest 4moon 1drew up the 7lanternfish in their 3millions, and not all of the 5lamps 1went 3home 2lit.",
+  "It 1blew for a 3month from the 3west, until the 5storm had a 4name and a 4song, and the 7oysters were 1torn from their 3beds.",
 ]
 
 // These are told only before the greatest feast.

@@ -17,16 +17,26 @@ pub fn Foraging.pass_month(edit self, edit layer: Layer, edit rng: Rng) {
   // Herds that share a fall take their bites in no fixed order.
   var diners = List<(Eater, Size)>()
   for trail in 0..layer.trails.size {
+    invariant every diner in diners {
+      diner.0.trail < trail and layer.is_standing_on(diner.0, diner.1)
+    }
+
     hungry = layer.trails[trail].members.filter(pig => (@words_eaten.get(pig) else 0) < @appetite)
     if hungry.is_empty() { continue }
     fall = approach_food(edit layer, trail, edit rng) else continue
     for pig in hungry {
+      invariant every diner in diners {
+        diner.0.trail <= trail and layer.is_standing_on(diner.0, diner.1)
+      }
+
       if rng.chance(chance_to_bite) { diners.push((Eater { pig, trail }, fall)) }
     }
   }
 
   rng.shuffle(edit diners)
   for (eater, fall) in diners {
+    invariant every diner in diners { layer.is_standing_on(diner.0, diner.1) }
+
     if layer.feed(eater, fall) is not none { @words_eaten.increment(eater.pig) }
   }
 }
@@ -37,18 +47,30 @@ pub fn feast(edit layer: Layer, fall: Size, edit rng: Rng) {
   goal = layer.falls[fall].place
   var diners = List<Eater>()
   for trail in 0..layer.trails.size {
+    invariant layer.falls == (old layer).falls
+    invariant every eater in diners { eater.trail < trail and layer.is_standing_on(eater, fall) }
+
     if not layer.current.carries_scent(goal, layer.trails[trail].place()) { continue }
     while layer.trails[trail].place() != goal {
+      invariant layer.falls == (old layer).falls
+      invariant every eater in diners { eater.trail < trail and layer.is_standing_on(eater, fall) }
+
       layer.walk(trail, seabed.step_toward(layer.trails[trail].place(), goal))
     }
 
-    for pig in layer.trails[trail].members { diners.push(Eater { pig, trail }) }
+    diners.append(layer.trails[trail].members.map(pig => Eater { pig, trail }))
   }
 
   if diners.is_empty() { panic("the whale fell where no herd could reach it") }
   while layer.falls[fall].has_food() {
+    invariant every eater in diners { layer.is_standing_on(eater, fall) }
+
     rng.shuffle(edit diners)
-    for eater in diners { _ = layer.feed(eater, fall) }
+    for eater in diners {
+      invariant every diner in diners { layer.is_standing_on(diner, fall) }
+
+      _ = layer.feed(eater, fall)
+    }
   }
 }
 

@@ -58,19 +58,25 @@ pub fn Layer.settle(edit self, fall: Fall) {
 
 pub fn Layer.walk(edit self, trail: Size, to: Place) {
   require trail < @trails.size
-  require @current.is_step_against(@trails[trail].place(), to)
+  proved require @current.is_step_against(@trails[trail].place(), to)
   claim @falls == old @falls
   claim @trails[trail].path == (old @trails)[trail].path + [to]
 
   @trails[trail].path.push(to)
 }
 
+pub spec fn Layer.is_standing_on(self, eater: Eater, fall: Size) -> Bool {
+  eater.trail < @trails.size
+    and fall < @falls.size
+    and @trails[eater.trail].members.has(eater.pig)
+    and @trails[eater.trail].place() == @falls[fall].place
+}
+
 // Has a sea pig eat the richest word of the fall that its herd is standing on, and returns that
 // word's position. Returns none if nothing there is worth eating.
 pub fn Layer.feed(edit self, eater: Eater, fall: Size) -> Size? {
-  require eater.trail < @trails.size and fall < @falls.size
-  require @trails[eater.trail].members.has(eater.pig)
-  require @trails[eater.trail].place() == @falls[fall].place
+  proved require @is_standing_on(eater, fall)
+  claim @trails == old @trails
   claim result == (old @falls)[fall].next_bite()
 
   // That word is credited to this eater. No other word changes hands, and none is lost or altered.

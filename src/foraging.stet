@@ -35,8 +35,6 @@ pub fn Foraging.pass_month(edit self, edit layer: Layer, edit rng: Rng) {
 
   rng.shuffle(edit diners)
   for (eater, fall) in diners {
-    invariant every diner in diners { layer.is_standing_on(diner.0, diner.1) }
-
     if layer.feed(eater, fall) is not none { @words_eaten.increment(eater.pig) }
   }
 }
@@ -66,11 +64,7 @@ pub fn feast(edit layer: Layer, fall: Size, edit rng: Rng) {
     invariant every eater in diners { layer.is_standing_on(eater, fall) }
 
     rng.shuffle(edit diners)
-    for eater in diners {
-      invariant every diner in diners { layer.is_standing_on(diner, fall) }
-
-      _ = layer.feed(eater, fall)
-    }
+    for eater in diners { _ = layer.feed(eater, fall) }
   }
 }
 

@@ -17,7 +17,7 @@ const habits: List<Text> = [
   "Liked to be in the middle.",
   "Went round things that could have been stepped over.",
   "Bowed to sponges.",
-  "Was so clear that one could read a word for days afterward.",
+  "Was so clear that the lamp shone straight through.",
   "Faced the current with great seriousness.",
   "Left unusually neat footprints.",
   "Was once rolled over by an eddy, and continued as if it had been the plan.",

@@ -14,3 +14,20 @@
 5. The richest word of a fall goes first, and a lean year loses nothing.
 6. The greatest feast in history reads only "and then, slowly, the".
 7. The same seed and number of years give the same history.
+
+## Other rules that a reader would notice
+- The current holds for a year, and then swings by at least a right angle. "Upcurrent" means within
+  45 degrees of straight into it, for both scent and steps.
+- A herd follows the newest fall that it can smell and that still has food, and will leave a
+  half-eaten one for it. At the year's end the layer is buried, and nothing in it is eaten later.
+- Nouns go first, then adjectives, then verbs. Other words are tasteless, and so is everything in a
+  lean year. Only the great whale's oil makes the small words edible.
+- A sea pig eats one or two words a year at most, except at the greatest feast.
+- Punctuation is part of its word, and is eaten with it.
+- Births, deaths, crabs, joinings and divisions happen at the year's end, where the herd stopped.
+- Well-fed sea pigs have more young. A herd of seven or more divides, and one of one or two joins a
+  herd that it meets, if there's room. When fewer than three herds are left, strangers walk in at
+  the downcurrent edge.
+- No name is used twice. When a list runs out, it starts again with a number, as in Tansy-2.
+- The number of years is part of what chooses a history, so a longer core with the same seed isn't
+  a continuation of a shorter one.

@@ -1,4 +1,5 @@
 // These tests hold the printed book to the spec's promises.
+import ./census { check_census }
 import ./history
 import ./reader { read_book }
 import ./travels { check_travels }
@@ -35,6 +36,10 @@ test "the notes and the lives agree on where every herd walked and ate" (seed: I
   check_travels(read_book(printed(history.simulate(seed, span))))
 }
 
+test "the notes and the lives tell of the same sea pigs and crabs" (seed: Int, span: Span) {
+  check_census(read_book(printed(history.simulate(seed, span))))
+}
+
 test "the year that lost the most reads only four words" (seed: Int, span: Span) {
   reading = read_book(printed(history.simulate(seed, span)))
   var lost = Map<Int, Int>()
@@ -59,5 +64,7 @@ test "the book is plain text that fits the page" (seed: Int, span: Span) {
 test "a history long enough to run out of names still adds up" {
   past = history.simulate(2, 300)
   check_words(past)
-  check_travels(read_book(printed(past)))
+  reading = read_book(printed(past))
+  check_travels(reading)
+  check_census(reading)
 }

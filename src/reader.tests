@@ -13,6 +13,34 @@ pub data Reading {
 
 pub fn number(text: Str) -> Int { text.to_int() else panic("not a number: {text}") }
 
+// Reads a number that may be spelled out.
+pub fn amount(text: Str) -> Int {
+  spelled = "no one two three four five six seven eight nine ten eleven twelve".words().list()
+  spelled.find(text) else number(text)
+}
+
+// Splits running text into sentences, without their full stops.
+pub fn sentences_in(text: Str) -> List<Text> {
+  var found = List<Text>()
+  for sentence in text.trim().trim_suffix(".").split_text(". ") { found.push(sentence) }
+  found
+}
+
+// If the whole text fits the pattern, returns what stands in the place of each *.
+pub fn blanks(text: Str, pattern: Str) -> List<Text>? {
+  pieces = pattern.split('*').list()
+  var found = List<Text>(), rest = try text.strip_prefix(pieces[0])
+  rest = try rest.strip_suffix(pieces[pieces.size - 1])
+  for piece in pieces[1..pieces.size - 1] {
+    (blank, after) = rest.cut_text(piece)
+    found.push(blank)
+    rest = try after
+  }
+
+  found.push(rest)
+  found
+}
+
 pub fn between(text: Str, start: Str, end: Str) -> Text {
   (_, some(rest)) = text.cut_text(start) else panic("no '{start}' in: {text}")
   rest.cut_text(end).0

@@ -1,13 +1,13 @@
 // Follows the herds through the printed book, to check that the core, the notes and the lives all
 // tell of the same travels.
-import ./reader { PrintedLife, Reading, between, number }
+import ./reader { PrintedLife, Reading, amount, between, number }
 
 // What a note says of one herd in one year.
 data Report { route: List<Text>, text: Text }
 
 type Reports = Map<(Int, Text), Report>  // by year and herd
 
-fn grounds_in(text: Str, reading: Reading) -> List<Text> {
+pub fn grounds_in(text: Str, reading: Reading) -> List<Text> {
   reading.chart.keys()
     .filter(ground => text.contains(ground))
     .sorted_by(ground => text.cut_text(ground).0.size)
@@ -119,12 +119,11 @@ fn check_meals(reading: Reading, reports: Reports) {
   }
 
   var noted = Map<(Int, Text, Text), Int>()
-  spelled = "no one two three four five six seven eight nine ten eleven twelve".words().list()
   for (year, herd), report in reports {
     if not report.text.contains("It ate ") { continue }
     for helping in between(report.text, "It ate ", ".").replace(" and ", ", ").split_text(", ") {
       count = helping.cut(' ').0
-      noted[(year, herd, between(helping, " at ", "."))] = spelled.find(count) else number(count)
+      noted[(year, herd, between(helping, " at ", "."))] = amount(count)
     }
   }
 

@@ -1,8 +1,8 @@
 // These tests hold the printed book to the spec's promises.
 import ./census { check_census }
 import ./history
-import ./reader { read_book }
-import ./travels { check_travels }
+import ./reader { Reading, amount, between, read_book }
+import ./travels { check_travels, grounds_in }
 
 type Span = Int where 1 <= it <= 25
 
@@ -28,6 +28,53 @@ fn check_words(past: History) {
   }
 }
 
+// The book could agree with itself, and still not be what happened.
+fn check_against_record(reading: Reading, past: History) {
+  for year in past.years {
+    page = reading.years[year.number]
+    expect page.paragraphs[0].starts_with("Current from the {year.layer.current.source}. ")
+
+    labels = page.lines.filter(line => line.starts_fall).map(line => (line.month, line.ground))
+    expect labels.reversed()
+      == year.layer.falls.map(fall => (copy fall.month.title[..3], fall.place.name()))
+
+    expect page.paragraphs[1..].map(text => grounds_in(text.cut('.').0, reading))
+      == year.layer.trails.map(trail => trail.path.map(place => place.name()))
+  }
+
+  var credited = Map<(Int, Text), List<Text>>(), listed = Map<(Int, Text), List<Text>>()
+  for year in past.years {
+    for word in year.layer.falls.reversed().flat_map(fall => fall.words) {
+      eater = word.eater else continue
+      name = past.roll.pigs[eater.pig].upper_ascii()
+      credited.get_or_insert((year.number, name), []).push(word.text)
+    }
+  }
+
+  for life in reading.lives {
+    for bite in life.bites {
+      listed.get_or_insert((bite.year, life.name), []).push(bite.word)
+    }
+  }
+
+  expect listed == credited
+}
+
+fn check_tallies(reading: Reading) {
+  lost = reading.words_lost()
+  for year, page in reading.years {
+    remark = page.paragraphs[0]
+    eaten = lost.get(year) else {
+      expect not remark.contains(" remain.")
+      continue
+    }
+
+    left = page.lines.sum(line => line.text.words().count())
+    expect amount(between(remark, "Of ", " words, ")) == left + eaten
+    expect amount(between(remark, " words, ", " remain.")) == left
+  }
+}
+
 test "the lives fill every gap exactly once, and give back all that fell" (seed: Int, span: Span) {
   check_words(history.simulate(seed, span))
 }
@@ -40,13 +87,18 @@ test "the notes and the lives tell of the same sea pigs and crabs" (seed: Int, s
   check_census(read_book(printed(history.simulate(seed, span))))
 }
 
+test "the book has the record's currents, falls, routes and eaters" (seed: Int, span: Span) {
+  past = history.simulate(seed, span)
+  check_against_record(read_book(printed(past)), past)
+}
+
+test "a note counts the words that fell, and those still in the mud" (seed: Int, span: Span) {
+  check_tallies(read_book(printed(history.simulate(seed, span))))
+}
+
 test "the year that lost the most reads only four words" (seed: Int, span: Span) {
   reading = read_book(printed(history.simulate(seed, span)))
-  var lost = Map<Int, Int>()
-  for life in reading.lives {
-    for bite in life.bites { lost.increment(bite.year) }
-  }
-
+  lost = reading.words_lost()
   most = lost.values().max() else panic("nothing was eaten")
   for year, count in lost {
     if count < most { continue }
@@ -67,4 +119,6 @@ test "a history long enough to run out of names still adds up" {
   reading = read_book(printed(past))
   check_travels(reading)
   check_census(reading)
+  check_tallies(reading)
+  check_against_record(reading, past)
 }

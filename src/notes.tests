@@ -28,3 +28,15 @@ test "a note says where each herd divided, and who sheltered each crab" {
 
   expect divisions > 0 and crabs > 0
 }
+
+test "only a year that lost nothing is called lean or unbitten" (seed: Int) {
+  past = history.simulate(seed, 20)
+  var surveyor = Surveyor(past)
+  for year in past.years {
+    remark = surveyor.remark(year)
+    is_whole = year.layer.falls.all(fall => fall.words.all(word => word.eater is none))
+    expect lean_remarks.has(remark) == (year.weather is :lean)
+    expect remark.contains("nobody had a bite") == (is_whole and year.weather is :rich)
+    expect not (is_whole and rich_remarks.any(rich => remark.contains(rich)))
+  }
+}

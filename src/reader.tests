@@ -1,6 +1,6 @@
 // A reader with a pencil, who has the printed book and knows nothing of the program.
 
-pub data MudLine { ground: Text, starts_fall: Bool, text: Text }
+pub data MudLine { month: Text, ground: Text, starts_fall: Bool, text: Text }
 pub data PrintedYear { lines: List<MudLine> = [], paragraphs: List<Text> = [] }
 pub data Bite { year: Int, line: Int, column: Int, word: Text }
 pub data PrintedLife { name: Text, story: Text = "", bites: List<Bite> = [] }
@@ -76,13 +76,17 @@ pub fn read_book(book: Str) -> Reading {
 }
 
 fn read_year(block: Str) -> PrintedYear {
-  var year = PrintedYear {}, ground = ""
+  var year = PrintedYear {}, month = "", ground = ""
   (mud, some(note)) = block.cut_text("--+\n") else panic("a layer has no floor")
   for line in mud.lines().filter(line => line.ends_with("|")) {
     expect line[19] == 'a' + u8(year.lines.size)
     starts_fall = line[0] != ' '
-    if starts_fall { ground = line[4..19].trim() }
-    year.lines.push(MudLine { ground, starts_fall, text: between(line, "| ", " |") })
+    if starts_fall {
+      month = line[..3]
+      ground = line[4..19].trim()
+    }
+
+    year.lines.push(MudLine { month, ground, starts_fall, text: between(line, "| ", " |") })
   }
 
   for paragraph in note.split_text("\n  - ") {
@@ -116,6 +120,16 @@ fn read_life(block: Str) -> PrintedLife {
   }
 
   life
+}
+
+// Counts the words that the lives list for each year. A year that lost none is left out.
+pub fn Reading.words_lost(self) -> Map<Int, Int> {
+  var lost = Map<Int, Int>()
+  for life in @lives {
+    for bite in life.bites { lost.increment(bite.year) }
+  }
+
+  lost
 }
 
 // Writes every eaten word into its gap. It fails if a word would cover anything, or touch another.

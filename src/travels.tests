@@ -74,6 +74,20 @@ fn check_notes(reading: Reading, reports: Reports) {
   }
 }
 
+// A herd is among the bones just when it ends a later year on the ground where the whale fell.
+fn check_bones(reading: Reading, reports: Reports) {
+  [whale_year] = reading.years.keys().filter(year => {
+    reading.years[year].paragraphs[0].contains("the greatest feast")
+  }) else panic("there isn't exactly one greatest feast")
+
+  feast = reading.years[whale_year].lines
+  expect feast.map(line => line.text.trim()).join("") == "and then, slowly, the"
+  for (year, _), report in reports {
+    is_among_bones = ["the ribs.", "the great bones."].any(sign => report.text.contains(sign))
+    expect is_among_bones == (year > whale_year and report.end() == feast[0].ground)
+  }
+}
+
 // Checks each dated sentence of a life against the notes, and returns the herd it walked with in
 // each year.
 fn follow(life: PrintedLife, reading: Reading, reports: Reports) -> Map<Int, Text> {
@@ -133,5 +147,6 @@ fn check_meals(reading: Reading, reports: Reports) {
 pub fn check_travels(reading: Reading) {
   reports = reports_in(reading)
   check_notes(reading, reports)
+  check_bones(reading, reports)
   check_meals(reading, reports)
 }

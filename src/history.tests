@@ -32,3 +32,45 @@ test "however short a history is, one whale falls, and only four words are left"
     expect core.draw(feast.number, feast.layer).contains("and then, slowly, the")
   }
 }
+
+test "the current swings by at least a right angle every year" (seed: Int) {
+  currents = simulate(seed, 30).years.map(year => year.layer.current)
+  for at in 1..currents.size {
+    (before, after) = (currents[at - 1], currents[at])
+    expect before.dx * after.dx + before.dy * after.dy <= 0
+  }
+}
+
+test "no sea pig eats more than two words a year, except at the greatest feast" (seed: Int) {
+  for year in simulate(seed, 30).years {
+    if year.weather is :whale_fall { continue }
+    words = year.layer.falls.flat_map(fall => fall.words)
+    eaters = words.filter_map(word => word.eater?.pig)
+    expect eaters.all(pig => eaters.count(other => other == pig) <= 2)
+  }
+}
+
+test "every year has news, which lies in the order that it fell" (seed: Int) {
+  for year in simulate(seed, 30).years {
+    months = year.layer.falls.map(fall => Int(fall.month))
+    expect not months.is_empty() and months.is_sorted()
+  }
+}
+
+test "every herd that can smell the whale walks to her and has a share" (seed: Int) {
+  past = simulate(seed, 12)
+  layer = past.greatest_feast().layer
+  whale = layer.falls[0]
+  for trail in layer.trails {
+    can_smell = layer.current.carries_scent(whale.place, trail.path[0])
+    expect (trail.place() == whale.place) == can_smell
+    expect trail.members.all(pig => whale.words.any(word => word.eater?.pig == pig) == can_smell)
+  }
+}
+
+test "a long history has lean years and rich ones, and most rich ones are eaten" {
+  years = simulate(1, 300).years
+  rich = years.filter(year => year.weather is :rich)
+  expect 150 < rich.size < 270
+  expect rich.count(year => year.layer.words_eaten() > 0) > rich.size * 3 / 4
+}

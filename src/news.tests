@@ -64,3 +64,29 @@ test "a deck never repeats a card soon, even across a shuffle" (seed: Int) {
   dealt = List.filled_by(100, _ => deck.deal(edit rng))
   for at, card in dealt { expect not dealt[..at].last_items(10).has(card) }
 }
+
+// The surface holds only one story in each season, and its text is that season's name.
+fn labeled_surface(edit rng: Rng) -> Surface {
+  seasons = ["winter", "spring", "summer", "autumn"].map(name => Deck([name]))
+  Surface { ..Surface(edit rng), seasons, whale_news: Deck(["living"]) }
+}
+
+test "news suits its season, and none is of a living whale after she has fallen" {
+  var rng = random.new(1), surface = labeled_surface(edit rng)
+  for month in Month.all {
+    season = match month {
+      :december | :january | :february => "winter"
+      :march | :april | :may => "spring"
+      :june | :july | :august => "summer"
+      :september | :october | :november => "autumn"
+    }
+
+    told = List.filled_by(100, _ => surface.rich_news(month, edit rng)[0].text)
+    expect told.has(season) and told.has("living")
+    expect told.all(text => text == season or text == "living")
+  }
+
+  expect Surface(edit rng).whale_news.cards == stories.whale_living
+  _ = surface.whale_fall(edit rng)
+  expect surface.whale_news.cards == stories.whale_remembered
+}

@@ -1,4 +1,5 @@
-import ./history
+import ./history { Year }
+import ./layer { Trail }
 
 // Keeps a census from the events alone, and compares it with who really walked.
 test "the events account for every sea pig in every herd" (seed: Int) {
@@ -63,5 +64,98 @@ test "a crab has one living host at a time, and a host has one crab" (seed: Int)
     }
 
     expect not year.events.any(event => event.kind is :died(pig, _) and crab_of.has(pig))
+  }
+}
+
+fn has_eaten(year: Year, pig: PigId) -> Bool {
+  year.layer.falls.any(fall => fall.words.any(word => word.eater?.pig == pig))
+}
+
+test "only a sea pig that has gone four years without a word dies of hunger" (seed: Int) {
+  var fasted = Map<PigId, Int>()
+  for year in history.simulate(seed, 40).years {
+    for pig in year.layer.trails.flat_map(trail => trail.members) {
+      fasted[pig] = if has_eaten(year, pig) { 0 } else { (fasted.get(pig) else 0) + 1 }
+    }
+
+    for event in year.events {
+      if event.kind is :died(pig, :hunger) { expect fasted[pig] >= 4 }
+    }
+  }
+}
+
+test "only a sea pig that ate this year has young, and none outlives its span" (seed: Int) {
+  var ages = Map<PigId, Int>()
+  for year in history.simulate(seed, 40).years {
+    for pig in year.layer.trails.flat_map(trail => trail.members) { ages.increment(pig) }
+    for event in year.events {
+      if event.kind is :born(_, parent) { expect has_eaten(year, parent) }
+      if event.kind is :died(pig, :age) { expect ages[pig] >= 3 }
+    }
+  }
+
+  expect ages.values().all(age => age <= 16)
+}
+
+test "in a long history, some starve, some grow old, and crabs meet every fate" {
+  kinds = history.simulate(1, 600).years.flat_map(year => year.events.map(event => event.kind))
+  expect kinds.any(kind => kind is :died(_, :hunger))
+  expect kinds.any(kind => kind is :died(_, :age))
+  expect kinds.any(kind => kind is :crab_grown(_, _))
+  expect kinds.any(kind => kind is :crab_orphaned(_, _, some(_)))
+  expect kinds.any(kind => kind is :crab_orphaned(_, _, none))
+}
+
+// Counts a herd after the year's births and deaths.
+fn size_at_end(year: Year, trail: Trail) -> Int {
+  events = year.events.filter(event => event.herd == trail.herd)
+  trail.members.size
+    + events.count(event => event.kind is :born(_, _))
+    - events.count(event => event.kind is :died(_, _))
+}
+
+test "a herd divides just when it has seven or more, and only a small one joins" (seed: Int) {
+  for year in history.simulate(seed, 40).years {
+    for trail in year.layer.trails {
+      expect trail.members.size < 7
+      kinds = year.events.filter(event => event.herd == trail.herd).map(event => event.kind)
+      expect kinds.any(kind => kind is :divided(_, _)) == (size_at_end(year, trail) >= 7)
+      for kind in kinds {
+        if kind is :joined(_, movers) { expect 1 <= movers.size <= 2 }
+        if kind is :divided(_, movers) { expect movers[0] == movers.min() }
+      }
+    }
+  }
+}
+
+test "a herd of one or two doesn't stay apart from one that has room for it" (seed: Int) {
+  years = history.simulate(seed, 40).years
+  for year in years[1..] {
+    for small in year.layer.trails.filter(trail => trail.members.size <= 2) {
+      for other in year.layer.trails {
+        if other.herd == small.herd or other.path[0] != small.path[0] { continue }
+        if small.members.size + other.members.size >= 7 { continue }
+
+        // Joinings come before divisions, and strangers come the year after.
+        has_just_formed = year.events.has(Event { herd: other.herd, kind: :arrived })
+          or years[year.number - 2].events.any(event => {
+            event.kind is :divided(new_herd, _) and [event.herd, new_herd].has(other.herd)
+          })
+
+        expect has_just_formed
+      }
+    }
+  }
+}
+
+test "strangers come only to make up three herds, and at the downcurrent edge" (seed: Int) {
+  for year in history.simulate(seed, 40).years {
+    current = year.layer.current
+    for trail in year.layer.trails {
+      if not year.events.has(Event { herd: trail.herd, kind: :arrived }) { continue }
+      expect year.layer.trails.size == 3
+      behind = (trail.path[0].east - current.dx, trail.path[0].south - current.dy)
+      expect not (0 <= behind.0 < 5 and 0 <= behind.1 < 4)
+    }
   }
 }

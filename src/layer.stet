@@ -41,16 +41,27 @@ pub type Layer {
     }
   }
 
+  // No word has been eaten while a richer one of its fall is still in the mud.
+  claim every fall in @falls {
+    every eaten in fall.words {
+      every left in fall.words {
+        if eaten.eater is not none and left.eater is none { left.richness <= eaten.richness }
+      }
+    }
+  }
+
 pub fn Layer.new(current: Current) -> Layer { Layer { current, falls: [], trails: [] } }
 
 pub fn Layer.start_trail(edit self, herd: HerdId, members: [PigId], place: Place) {
-  claim @falls == old @falls
+  claim @current == old @current and @falls == old @falls
+  claim @trails == old @trails + [Trail { herd, members, path: [place] }]
 
   @trails.push(Trail { herd, members, path: [place] })
 }
 
 pub fn Layer.settle(edit self, fall: Fall) {
   require fall.words.all(word => word.eater is none)
+  claim @current == old @current and @trails == old @trails
   claim @falls == old @falls + [fall]
 
   @falls.push(fall)
@@ -59,8 +70,15 @@ pub fn Layer.settle(edit self, fall: Fall) {
 pub fn Layer.walk(edit self, trail: Size, to: Place) {
   require trail < @trails.size
   proved require @current.is_step_against(@trails[trail].place(), to)
-  claim @falls == old @falls
-  claim @trails[trail].path == (old @trails)[trail].path + [to]
+  claim @current == old @current and @falls == old @falls
+
+  // This herd's path gains a step. Its members, and all the other trails, stay as they were.
+  claim @trails.size == (old @trails).size
+  claim every at, before in old @trails {
+    @trails[at].herd == before.herd
+      and @trails[at].members == before.members
+      and @trails[at].path == if at == trail { before.path + [to] } else { before.path }
+  }
 
   @trails[trail].path.push(to)
 }
@@ -76,14 +94,19 @@ pub spec fn Layer.is_standing_on(self, eater: Eater, fall: Size) -> Bool {
 // word's position. Returns none if nothing there is worth eating.
 pub fn Layer.feed(edit self, eater: Eater, fall: Size) -> Size? {
   proved require @is_standing_on(eater, fall)
-  claim @trails == old @trails
+  claim @current == old @current and @trails == old @trails
   claim result == (old @falls)[fall].next_bite()
 
   // That word is credited to this eater. No other word changes hands, and none is lost or altered.
   claim @falls.size == (old @falls).size
   claim every at, before in old @falls {
+    @falls[at].month == before.month and @falls[at].place == before.place
+  }
+
+  claim every at, before in old @falls {
     @falls[at].words.size == before.words.size and every position, word in before.words {
       @falls[at].words[position].text == word.text
+        and @falls[at].words[position].richness == word.richness
         and @falls[at].words[position].eater
           == if at == fall and result == position { eater } else { word.eater }
     }

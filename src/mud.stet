@@ -46,7 +46,11 @@ pub fn Word.remains(self) -> Text {
 // One piece of news, which settled on one ground.
 pub data Fall { month: Month, place: Place, words: List<Word> }
 
-pub fn Fall.has_food(self) -> Bool { @words.any(word => word.is_food()) }
+pub fn Fall.has_food(self) -> Bool {
+  claim result == any word in @words { word.eater is none and word.richness > 0 }
+
+  @words.any(word => word.is_food())
+}
 
 // Finds the word that goes next: the richest that's left, and the earliest of those.
 pub fn Fall.next_bite(self) -> Size? {
@@ -57,6 +61,9 @@ pub fn Fall.next_bite(self) -> Size? {
       and @words[at].richness > 0
       and every word in @words {
         if word.eater is none { word.richness <= @words[at].richness }
+      }
+      and every word in @words[..at] {
+        if word.eater is none { word.richness < @words[at].richness }
       }
   }
 

@@ -43,6 +43,13 @@ pub fn distance(from: Place, to: Place) -> Int {
 // Scent spreads as it drifts, so a herd can smell, and walk to, any ground within 45 degrees of
 // straight upcurrent. That includes the ground it stands on.
 pub fn Current.carries_scent(self, source: Place, nose: Place) -> Bool {
+  // The angle between the two directions has a cosine whose square is at least a half.
+  spec across = source.east - nose.east
+  spec down = source.south - nose.south
+  spec gain = across * @dx + down * @dy
+  claim result
+    == (gain >= 0 and 2 * gain * gain >= (across * across + down * down) * (@dx * @dx + @dy * @dy))
+
   east = source.east - nose.east
   south = source.south - nose.south
   east * @dx + south * @dy >= (east * @dy - south * @dx).abs()
@@ -50,8 +57,9 @@ pub fn Current.carries_scent(self, source: Place, nose: Place) -> Bool {
 
 pub fn Current.is_step_against(self, from: Place, to: Place) -> Bool {
   // A step goes to a neighboring ground, and always gains on the current.
-  claim result
-    == (distance(from, to) == 1 and (to.east - from.east) * @dx + (to.south - from.south) * @dy > 0)
+  spec across = to.east - from.east
+  spec down = to.south - from.south
+  claim result == (-1 <= across <= 1 and -1 <= down <= 1 and across * @dx + down * @dy > 0)
 
   distance(from, to) == 1 and @carries_scent(to, from)
 }

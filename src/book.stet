@@ -21,7 +21,7 @@ const key_to_the_lives = """
   """
 
 // Passes the book to `add` a piece at a time.
-pub fn write<E>(history: History, add: fn([u8]) fails E) {
+pub fn write<E>(history: History, add: fn([u8]) fails E) uses nothing {
   add(title_page(history))
   add(heading("THE CORE"))
   var surveyor = Surveyor(history)

@@ -14,9 +14,12 @@ pub type Foraging { appetite: Int, words_eaten: Map<PigId, Int> = Map() }
 pub fn Foraging.new(appetite: Int) -> Foraging { Foraging { appetite } }
 
 pub fn Foraging.pass_month(edit self, edit layer: Layer, edit rng: Rng) {
+  claim layer.walks_on_from(old layer)
+
   // Herds that share a fall take their bites in no fixed order.
   var diners = List<(Eater, Size)>()
   for trail in 0..layer.trails.size {
+    invariant layer.walks_on_from(old layer)
     invariant every diner in diners {
       diner.0.trail < trail and layer.is_standing_on(diner.0, diner.1)
     }
@@ -42,15 +45,18 @@ pub fn Foraging.pass_month(edit self, edit layer: Layer, edit rng: Rng) {
 // Nobody is full while there's whale, and nobody dawdles. Each herd that can smell it hurries
 // there, and they take a word each in turn until there's no food left.
 pub fn feast(edit layer: Layer, fall: Size, edit rng: Rng) {
+  claim layer.walks_on_from(old layer)
+  claim not layer.falls[fall].has_food()
+
   goal = layer.falls[fall].place
   var diners = List<Eater>()
   for trail in 0..layer.trails.size {
-    invariant layer.falls == (old layer).falls
+    invariant layer.falls == (old layer).falls and layer.walks_on_from(old layer)
     invariant every eater in diners { eater.trail < trail and layer.is_standing_on(eater, fall) }
 
     if not layer.current.carries_scent(goal, layer.trails[trail].place()) { continue }
     while layer.trails[trail].place() != goal {
-      invariant layer.falls == (old layer).falls
+      invariant layer.falls == (old layer).falls and layer.walks_on_from(old layer)
       invariant every eater in diners { eater.trail < trail and layer.is_standing_on(eater, fall) }
 
       layer.walk(trail, seabed.step_toward(layer.trails[trail].place(), goal))
@@ -61,6 +67,7 @@ pub fn feast(edit layer: Layer, fall: Size, edit rng: Rng) {
 
   if diners.is_empty() { panic("the whale fell where no herd could reach it") }
   while layer.falls[fall].has_food() {
+    invariant layer.walks_on_from(old layer)
     invariant every eater in diners { layer.is_standing_on(eater, fall) }
 
     rng.shuffle(edit diners)
@@ -71,6 +78,11 @@ pub fn feast(edit layer: Layer, fall: Size, edit rng: Rng) {
 // Moves a herd by at most one step, and returns the fall that it's after if it's now standing
 // there.
 fn approach_food(edit layer: Layer, trail: Size, edit rng: Rng) -> Size? {
+  // A herd only settles down to the freshest fall that it could smell.
+  claim if result is some(fall) {
+    fall == (old layer).freshest_fall((old layer).trails[trail].place())
+  }
+
   here = layer.trails[trail].place()
   fall = layer.freshest_fall(here) else {
     if rng.chance(chance_to_wander) { wander(edit layer, trail, edit rng) }

@@ -28,7 +28,7 @@ type World {
   weather: Weather,
 }
 
-pub fn simulate(seed: Int, year_count: YearCount) -> History {
+pub fn simulate(seed: Int, year_count: YearCount) -> History uses nothing {
   var world = World(seed), years = List<Year>()
 
   // The whale dies in the middle part of the history, so that there's news of her on both sides.
@@ -64,6 +64,9 @@ fn World.run_year(edit self, number: Int, is_whale_year: Bool) -> Year {
 
 fn World.change_weather(edit self, is_whale_year: Bool) {
   // The current swings by at least a right angle, or every herd would end up against one edge.
+  claim @current.dx * (old @current).dx + @current.dy * (old @current).dy <= 0
+  claim (@weather is :whale_fall) == is_whale_year
+
   @current = Current.all[(Int(@current) + @rng.between(2, 6)) % Current.all.size]
 
   // Lean years tend to come in runs.
@@ -72,10 +75,14 @@ fn World.change_weather(edit self, is_whale_year: Bool) {
 }
 
 fn World.pass_months(edit self, edit layer: Layer, fall_count: Size) {
+  claim layer.walks_on_from(old layer)
+
   // Nothing falls in the last two months, which gives the herds time to reach the last fall.
   news_months = @rng.sample(Month.all[..10], fall_count)
   var appetites = Foraging(@rng.between(1, 2))
   for month in Month.all {
+    invariant layer.walks_on_from(old layer)
+
     if news_months.has(month) { layer.settle(@next_fall(month, layer)) }
     appetites.pass_month(edit layer, edit @rng)
   }
@@ -97,6 +104,8 @@ fn World.next_fall(edit self, month: Month, layer: Layer) -> Fall {
 
 // The whale is the year's only news, and lands where as many herds as possible can reach her.
 fn World.drop_whale(edit self, edit layer: Layer) {
+  claim layer.walks_on_from(old layer)
+
   var grounds = seabed.places()
   @rng.shuffle(edit grounds)
   place = grounds.max_by(ground => herds_in_reach(layer, ground)) else panic("there's no seabed")

@@ -83,6 +83,17 @@ pub fn Layer.walk(edit self, trail: Size, to: Place) {
   @trails[trail].path.push(to)
 }
 
+// The same herds are out, with the same members, and each has only added to its path.
+pub spec fn Layer.walks_on_from(self, before: Layer) -> Bool {
+  @current == before.current
+    and @trails.size == before.trails.size
+    and every at, trail in before.trails {
+      @trails[at].herd == trail.herd
+        and @trails[at].members == trail.members
+        and trail.path.is_prefix_of(@trails[at].path)
+    }
+}
+
 pub spec fn Layer.is_standing_on(self, eater: Eater, fall: Size) -> Bool {
   eater.trail < @trails.size
     and fall < @falls.size

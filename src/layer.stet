@@ -18,6 +18,13 @@ pub type Layer {
   pub readonly falls: List<Fall>,  // oldest first
   pub readonly trails: List<Trail>,
 }
+  // A herd has one trail, and a sea pig is in one herd, once.
+  claim every later, trail in @trails {
+    every earlier in 0..later { @trails[earlier].herd != trail.herd }
+  }
+
+  claim every pig: PigId { @trails.sum(trail => trail.members.count_of(pig)) <= 1 }
+
   // A herd walks one ground at a time, and always upcurrent.
   claim every trail in @trails {
     every at in 1..trail.path.size { @current.is_step_against(trail.path[at - 1], trail.path[at]) }
@@ -53,6 +60,11 @@ pub type Layer {
 pub fn Layer.new(current: Current) -> Layer { Layer { current, falls: [], trails: [] } }
 
 pub fn Layer.start_trail(edit self, herd: HerdId, members: [PigId], place: Place) {
+  proved require every trail in @trails { trail.herd != herd }
+  proved require every pig: PigId {
+    @trails.sum(trail => trail.members.count_of(pig)) + members.count_of(pig) <= 1
+  }
+
   claim @current == old @current and @falls == old @falls
   claim @trails == old @trails + [Trail { herd, members, path: [place] }]
 

@@ -44,6 +44,10 @@ type Herd { id: HerdId, place: Place, members: List<Pig> }
 
 fn ids(pigs: [Pig]) -> List<PigId> { pigs.map(pig => pig.id) }
 
+// Counts the times that a sea pig appears. It should never be more than one.
+spec fn times_in(pigs: [Pig], id: Int) -> Int { pigs.count(pig => pig.id == id) }
+spec fn headcount(herds: [Herd], id: Int) -> Int { herds.sum(herd => times_in(herd.members, id)) }
+
 pub type Population {
   pub readonly roll: Roll = Roll {},
   herds: List<Herd> = [],
@@ -51,6 +55,15 @@ pub type Population {
   herd_names: Register,
   crab_names: Register,
 }
+  // No two herds share an id, and each is on the roll.
+  claim every later, herd in @herds {
+    herd.id < @roll.herds.size and every earlier in 0..later { @herds[earlier].id < herd.id }
+  }
+
+  // No sea pig is in two herds, or twice in one, and each is on the roll.
+  claim every id: PigId {
+    headcount(@herds, id) <= if id < @roll.pigs.size { 1 } else { 0 }
+  }
 
 pub fn Population.new(edit rng: Rng) -> Population {
   Population {
@@ -63,6 +76,8 @@ pub fn Population.new(edit rng: Rng) -> Population {
 // Starts each herd's trail where its last one ended. If there are too few herds, strangers walk in
 // at the plain's downcurrent edge.
 pub fn Population.begin_year(edit self, edit layer: Layer, edit rng: Rng) -> List<Event> {
+  proved require layer.trails.is_empty()
+
   var events = List<Event>()
   while @herds.size < min_herds {
     members = List.filled_by(rng.between(3, 5), _ => @new_pig(rng.between(3, 13)))
@@ -70,7 +85,15 @@ pub fn Population.begin_year(edit self, edit layer: Layer, edit rng: Rng) -> Lis
     events.push(Event { herd, kind: :arrived })
   }
 
-  for herd in @herds { layer.start_trail(herd.id, ids(herd.members), herd.place) }
+  for at, herd in @herds {
+    invariant layer.trails.size == at
+    invariant every done, trail in layer.trails { trail.herd == @herds[done].id }
+    invariant every id: PigId {
+      layer.trails.sum(trail => trail.members.count_of(id)) == headcount(@herds[..at], id)
+    }
+
+    layer.start_trail(herd.id, ids(herd.members), herd.place)
+  }
 
   events
 }
@@ -100,7 +123,17 @@ fn Population.grow_older(
 ) {
   herd = @herds[index].id
   var survivors = List<Pig>(), young = List<Pig>(), orphans = List<(Lodger, PigId)>()
-  for before in replace(edit @herds[index].members, []) {
+  members = replace(edit @herds[index].members, [])
+  for at, before in members {
+    invariant index < @herds.size and @herds[index].members.is_empty()
+    invariant every id: PigId {
+      headcount(@herds, id)
+          + times_in(members[at..], id)
+          + times_in(survivors, id)
+          + times_in(young, id)
+        <= if id < @roll.pigs.size { 1 } else { 0 }
+    }
+
     words = layer.words_eaten_by(before.id)
     pig = Pig {
       ..before,
@@ -122,7 +155,10 @@ fn Population.grow_older(
     }
   }
 
+  spec grown = survivors
   for (lodger, dead_host) in orphans {
+    invariant every id: PigId { times_in(survivors, id) == times_in(grown, id) }
+
     new_host = shelter(edit survivors, lodger, edit rng)
     events.push(Event { herd, kind: :crab_orphaned(lodger.crab, dead_host, new_host) })
   }
@@ -158,6 +194,8 @@ fn Population.shelter_new_crab(edit self, index: Size, edit events: List<Event>,
 
 // Puts the crab under a sea pig that has room, if there is one, and returns that host.
 fn shelter(edit pigs: [Pig], lodger: Lodger, edit rng: Rng) -> PigId? {
+  claim every id: PigId { times_in(pigs, id) == times_in(old pigs, id) }
+
   var vacant = List<Size>()
   for at, pig in pigs {
     if pig.lodger is none { vacant.push(at) }
@@ -212,6 +250,10 @@ fn Population.new_pig(edit self, years_left: Int) -> Pig {
 }
 
 fn Population.found_herd(edit self, place: Place, take members: List<Pig>) -> HerdId {
+  proved require every pig: PigId {
+    headcount(@herds, pig) + times_in(members, pig) <= if pig < @roll.pigs.size { 1 } else { 0 }
+  }
+
   id = @roll.herds.size
   @roll.herds.push(@herd_names.next())
   @herds.push(Herd { id, place, members })

@@ -106,6 +106,14 @@ pub spec fn Layer.walks_on_from(self, before: Layer) -> Bool {
     }
 }
 
+pub spec fn Layer.herd_stopped_at(self, herd: Int, place: Place) -> Bool {
+  any trail in @trails { trail.herd == herd and trail.place() == place }
+}
+
+pub spec fn Layer.pig_stopped_at(self, pig: PigId, place: Place) -> Bool {
+  any trail in @trails { trail.members.has(pig) and trail.place() == place }
+}
+
 pub spec fn Layer.is_standing_on(self, eater: Eater, fall: Size) -> Bool {
   eater.trail < @trails.size
     and fall < @falls.size

@@ -65,6 +65,28 @@ pub type Population {
     headcount(@herds, id) <= if id < @roll.pigs.size { 1 } else { 0 }
   }
 
+// The layer has a trail for each herd, with that herd's members, and no others.
+pub spec fn Population.is_out_on(self, layer: Layer) -> Bool {
+  layer.trails.size == @herds.size and every at, herd in @herds {
+    layer.trails[at].herd == herd.id and layer.trails[at].members == ids(herd.members)
+  }
+}
+
+// Each herd and sea pig is where its trail in that layer ended, unless it wasn't yet on the roll.
+pub spec fn Population.rests_after(self, layer: Layer, roll: Roll) -> Bool {
+  every herd in @herds { herd.rests_after(layer, roll) }
+}
+
+spec fn Herd.rests_after(self, layer: Layer, roll: Roll) -> Bool {
+  (@id >= roll.herds.size or layer.herd_stopped_at(@id, @place)) and every id in 0..roll.pigs.size {
+    if times_in(@members, id) > 0 { layer.pig_stopped_at(id, @place) }
+  }
+}
+
+pub spec fn Roll.has_grown_from(self, before: Roll) -> Bool {
+  @pigs.size >= before.pigs.size and @herds.size >= before.herds.size
+}
+
 pub fn Population.new(edit rng: Rng) -> Population {
   Population {
     pig_names: Register(names.pigs, edit rng),
@@ -77,6 +99,7 @@ pub fn Population.new(edit rng: Rng) -> Population {
 // at the plain's downcurrent edge.
 pub fn Population.begin_year(edit self, edit layer: Layer, edit rng: Rng) -> List<Event> {
   proved require layer.trails.is_empty()
+  claim @is_out_on(layer)
 
   var events = List<Event>()
   while @herds.size < min_herds {
@@ -87,7 +110,10 @@ pub fn Population.begin_year(edit self, edit layer: Layer, edit rng: Rng) -> Lis
 
   for at, herd in @herds {
     invariant layer.trails.size == at
-    invariant every done, trail in layer.trails { trail.herd == @herds[done].id }
+    invariant every done, trail in layer.trails {
+      trail.herd == @herds[done].id and trail.members == ids(@herds[done].members)
+    }
+
     invariant every id: PigId {
       layer.trails.sum(trail => trail.members.count_of(id)) == headcount(@herds[..at], id)
     }
@@ -100,8 +126,15 @@ pub fn Population.begin_year(edit self, edit layer: Layer, edit rng: Rng) -> Lis
 
 // Settles each herd's affairs where its trail ended, and returns what happened, in order.
 pub fn Population.end_year(edit self, layer: Layer, edit rng: Rng) -> List<Event> {
+  proved require @is_out_on(layer)
+  claim @rests_after(layer, old @roll) and @roll.has_grown_from(old @roll)
+
   var events = List<Event>()
   for index, trail in layer.trails {
+    invariant @herds.size == layer.trails.size and @roll.has_grown_from(old @roll)
+    invariant every done in 0..index { @herds[done].rests_after(layer, old @roll) }
+    invariant every left in index..@herds.size { @herds[left] == (old @herds)[left] }
+
     @herds[index].place = trail.place()
     @raise_crabs(index, edit events)
     @grow_older(index, layer, edit events, edit rng)
@@ -114,6 +147,19 @@ pub fn Population.end_year(edit self, layer: Layer, edit rng: Rng) -> List<Event
   events
 }
 
+// Only the herd at `index` has changed. It hasn't moved, and any new member is new to the roll.
+spec fn Population.has_only_aged(self, before: Population, index: Int) -> Bool {
+  0 <= index < @herds.size
+    and @herds.size == before.herds.size
+    and @roll.has_grown_from(before.roll)
+    and @herds[index].id == before.herds[index].id
+    and @herds[index].place == before.herds[index].place
+    and every at, herd in @herds { at == index or herd == before.herds[at] }
+    and every id in 0..before.roll.pigs.size {
+      times_in(@herds[index].members, id) <= times_in(before.herds[index].members, id)
+    }
+}
+
 fn Population.grow_older(
   edit self,
   index: Size,
@@ -121,11 +167,17 @@ fn Population.grow_older(
   edit events: List<Event>,
   edit rng: Rng,
 ) {
+  claim @has_only_aged(old self, index)
+
   herd = @herds[index].id
   var survivors = List<Pig>(), young = List<Pig>(), orphans = List<(Lodger, PigId)>()
   members = replace(edit @herds[index].members, [])
   for at, before in members {
-    invariant index < @herds.size and @herds[index].members.is_empty()
+    invariant @has_only_aged(old self, index) and @herds[index].members.is_empty()
+    invariant every id in 0..(old @roll).pigs.size {
+      times_in(survivors, id) + times_in(young, id) <= times_in(members[..at], id)
+    }
+
     invariant every id: PigId {
       headcount(@herds, id)
           + times_in(members[at..], id)
@@ -173,6 +225,8 @@ fn cause_of_death(pig: Pig, edit rng: Rng) -> Cause? {
 }
 
 fn Population.raise_crabs(edit self, index: Size, edit events: List<Event>) {
+  claim @has_only_aged(old self, index)
+
   herd = @herds[index].id
   for edit pig in @herds[index].members {
     lodger = pig.lodger else continue
@@ -186,6 +240,8 @@ fn Population.raise_crabs(edit self, index: Size, edit events: List<Event>) {
 }
 
 fn Population.shelter_new_crab(edit self, index: Size, edit events: List<Event>, edit rng: Rng) {
+  claim @has_only_aged(old self, index)
+
   lodger = Lodger { crab: @roll.crabs.size, years_to_grow: rng.between(2, 4) }
   host = shelter(edit @herds[index].members, lodger, edit rng) else return
   @roll.crabs.push(@crab_names.next())
@@ -208,7 +264,16 @@ fn shelter(edit pigs: [Pig], lodger: Lodger, edit rng: Rng) -> PigId? {
 
 // This leaves a herd that has joined another in the list, with no members.
 fn Population.join_lonely_herds(edit self, edit events: List<Event>) {
+  claim @roll == old @roll
+  claim every layer: Layer, roll: Roll {
+    if (old self).rests_after(layer, roll) { @rests_after(layer, roll) }
+  }
+
   for index in 0..@herds.size {
+    invariant every layer: Layer, roll: Roll {
+      if (old self).rests_after(layer, roll) { @rests_after(layer, roll) }
+    }
+
     lonely = @herds[index]
     if not (1 <= lonely.members.size <= lonely_size) { continue }
     host = @herds.find_where(other => can_take_in(other, lonely)) else continue
@@ -226,8 +291,22 @@ fn can_take_in(host: Herd, guests: Herd) -> Bool {
 }
 
 fn Population.divide_crowded_herds(edit self, edit events: List<Event>, edit rng: Rng) {
+  claim @roll.has_grown_from(old @roll)
+  claim every layer: Layer, roll: Roll {
+    if (old self).rests_after(layer, roll) and (old @roll).has_grown_from(roll) {
+      @rests_after(layer, roll)
+    }
+  }
+
   herd_count = @herds.size
   for index in 0..herd_count {
+    invariant @roll.has_grown_from(old @roll)
+    invariant every layer: Layer, roll: Roll {
+      if (old self).rests_after(layer, roll) and (old @roll).has_grown_from(roll) {
+        @rests_after(layer, roll)
+      }
+    }
+
     size = @herds[index].members.size
     if size < crowded_size { continue }
     rng.shuffle(edit @herds[index].members)

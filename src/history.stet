@@ -11,10 +11,34 @@ pub type YearCount = Int where it >= 1, "must be at least 1"
 
 pub type Weather = lean | rich | whale_fall
 
-// Years are numbered from 1.
 pub data Year { number: Int, weather: Weather, layer: Layer, events: List<Event> }
 
-pub data History { seed: Int, years: List<Year>, roll: Roll }
+pub type History {
+  pub readonly seed: Int,
+  pub readonly years: List<Year>,  // oldest first
+  pub readonly roll: Roll,
+}
+  claim every at, year in @years { year.number == at + 1 }
+  claim are_unbroken(@years)
+
+// Nobody moves between years, even by changing herds, or goes missing and turns up again.
+pub spec fn are_unbroken(years: [Year]) -> Bool {
+  every at in 1..years.size {
+    every earlier in 0..at {
+      woke_in_place(years[earlier].layer, years[at - 1].layer, years[at].layer)
+    }
+  }
+}
+
+// Any herd or sea pig of `layer` that was also in `earlier` woke where it had stopped in `last`.
+pub spec fn woke_in_place(earlier: Layer, last: Layer, layer: Layer) -> Bool {
+  every trail in layer.trails {
+    (not earlier.has_herd(trail.herd) or last.herd_stopped_at(trail.herd, trail.path[0]))
+      and every pig in trail.members {
+        if earlier.has_pig(pig) { last.pig_stopped_at(pig, trail.path[0]) }
+      }
+  }
+}
 
 pub fn History.greatest_feast(self) -> read Year {
   @years.first_where(year => year.weather is :whale_fall) else panic("no whale fell")
@@ -26,14 +50,29 @@ type World {
   population: Population,
   current: Current,
   weather: Weather,
+
+  // The roll as it stood when the herds last set out, so it has everyone who has ever walked.
+  walkers: ProofOnly<Roll> = proof_only(Roll {}),
 }
 
 pub fn simulate(seed: Int, year_count: YearCount) -> History uses nothing {
+  claim result.seed == seed and result.years.size == year_count
+
   var world = World(seed), years = List<Year>()
 
   // The whale dies in the middle part of the history, so that there's news of her on both sides.
   whale_year = world.rng.between(year_count / 3 + 1, year_count - year_count / 4)
-  for number in 1..=year_count { years.push(world.run_year(number, number == whale_year)) }
+  for number in 1..=year_count {
+    invariant years.size == number - 1 and are_unbroken(years)
+    invariant world.population.roll.has_grown_from(world.walkers)
+    invariant every year in years { world.walkers.lists_all_in(year.layer) }
+    invariant if years.size > 0 {
+      world.population.rests_after(years[years.size - 1].layer, world.walkers)
+    }
+
+    years.push(world.run_year(number, number == whale_year))
+  }
+
   History { seed, years, roll: world.population.roll }
 }
 
@@ -49,9 +88,20 @@ fn World.new(seed: Int) -> World {
 }
 
 fn World.run_year(edit self, number: Int, is_whale_year: Bool) -> Year {
+  proved require @population.roll.has_grown_from(@walkers)
+  claim result.number == number
+  claim @walkers.has_grown_from(old @walkers) and @population.roll.has_grown_from(@walkers)
+  claim @walkers.lists_all_in(result.layer) and @population.rests_after(result.layer, @walkers)
+  claim every last: Layer {
+    if (old @population).rests_after(last, old @walkers) {
+      (old @walkers).all_woke_in_place(last, result.layer)
+    }
+  }
+
   @change_weather(is_whale_year)
   var layer = Layer(@current)
   var events = @population.begin_year(edit layer, edit @rng)
+  @walkers = proof_only(@population.roll)
   match @weather {
     :lean => @pass_months(edit layer, @rng.between(1, 2))
     :rich => @pass_months(edit layer, @rng.between(2, 3))

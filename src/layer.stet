@@ -106,7 +106,15 @@ pub spec fn Layer.walks_on_from(self, before: Layer) -> Bool {
     }
 }
 
-pub spec fn Layer.herd_stopped_at(self, herd: Int, place: Place) -> Bool {
+pub spec fn Layer.has_herd(self, herd: HerdId) -> Bool {
+  any trail in @trails { trail.herd == herd }
+}
+
+pub spec fn Layer.has_pig(self, pig: PigId) -> Bool {
+  any trail in @trails { trail.members.has(pig) }
+}
+
+pub spec fn Layer.herd_stopped_at(self, herd: HerdId, place: Place) -> Bool {
   any trail in @trails { trail.herd == herd and trail.place() == place }
 }
 

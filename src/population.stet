@@ -77,6 +77,19 @@ pub spec fn Population.rests_after(self, layer: Layer, roll: Roll) -> Bool {
   every herd in @herds { herd.rests_after(layer, roll) }
 }
 
+// Whoever was already on the roll is still where it was, if it's here at all.
+spec fn Population.has_moved_nobody(self, before: Population) -> Bool {
+  @roll.has_grown_from(before.roll) and every layer: Layer, roll: Roll {
+    if before.rests_after(layer, roll) and before.roll.has_grown_from(roll) {
+      @rests_after(layer, roll)
+    }
+  }
+}
+
+spec fn Herd.is_unknown_to(self, roll: Roll) -> Bool {
+  @id >= roll.herds.size and every pig in @members { pig.id >= roll.pigs.size }
+}
+
 spec fn Herd.rests_after(self, layer: Layer, roll: Roll) -> Bool {
   (@id >= roll.herds.size or layer.herd_stopped_at(@id, @place)) and every id in 0..roll.pigs.size {
     if times_in(@members, id) > 0 { layer.pig_stopped_at(id, @place) }
@@ -85,6 +98,22 @@ spec fn Herd.rests_after(self, layer: Layer, roll: Roll) -> Bool {
 
 pub spec fn Roll.has_grown_from(self, before: Roll) -> Bool {
   @pigs.size >= before.pigs.size and @herds.size >= before.herds.size
+}
+
+pub spec fn Roll.lists_all_in(self, layer: Layer) -> Bool {
+  every trail in layer.trails {
+    trail.herd < @herds.size and every pig in trail.members { pig < @pigs.size }
+  }
+}
+
+// Whoever is on this roll, and is out in `layer`, woke where it had stopped in `last`.
+pub spec fn Roll.all_woke_in_place(self, last: Layer, layer: Layer) -> Bool {
+  every trail in layer.trails {
+    (trail.herd >= @herds.size or last.herd_stopped_at(trail.herd, trail.path[0]))
+      and every pig in trail.members {
+        pig >= @pigs.size or last.pig_stopped_at(pig, trail.path[0])
+      }
+  }
 }
 
 pub fn Population.new(edit rng: Rng) -> Population {
@@ -99,19 +128,21 @@ pub fn Population.new(edit rng: Rng) -> Population {
 // at the plain's downcurrent edge.
 pub fn Population.begin_year(edit self, edit layer: Layer, edit rng: Rng) -> List<Event> {
   proved require layer.trails.is_empty()
-  claim @is_out_on(layer)
-
-  var events = List<Event>()
-  while @herds.size < min_herds {
-    members = List.filled_by(rng.between(3, 5), _ => @new_pig(rng.between(3, 13)))
-    herd = @found_herd(pick(downcurrent_edge(layer.current), edit rng), members)
-    events.push(Event { herd, kind: :arrived })
+  claim @is_out_on(layer) and layer.current == (old layer).current
+  claim @roll.has_grown_from(old @roll) and @roll.lists_all_in(layer)
+  claim every last: Layer, roll: Roll {
+    if (old self).rests_after(last, roll) and (old @roll).has_grown_from(roll) {
+      roll.all_woke_in_place(last, layer)
+    }
   }
 
+  events = @admit_strangers(layer.current, edit rng)
   for at, herd in @herds {
     invariant layer.trails.size == at
     invariant every done, trail in layer.trails {
-      trail.herd == @herds[done].id and trail.members == ids(@herds[done].members)
+      trail.path[0] == @herds[done].place
+        and trail.herd == @herds[done].id
+        and trail.members == ids(@herds[done].members)
     }
 
     invariant every id: PigId {
@@ -119,6 +150,22 @@ pub fn Population.begin_year(edit self, edit layer: Layer, edit rng: Rng) -> Lis
     }
 
     layer.start_trail(herd.id, ids(herd.members), herd.place)
+  }
+
+  events
+}
+
+fn Population.admit_strangers(edit self, current: Current, edit rng: Rng) -> List<Event> {
+  claim @has_moved_nobody(old self)
+
+  var events = List<Event>()
+  while @herds.size < min_herds {
+    invariant @roll.has_grown_from(old @roll)
+    invariant every herd in @herds { (old @herds).has(herd) or herd.is_unknown_to(old @roll) }
+
+    members = List.filled_by(rng.between(3, 5), _ => @new_pig(rng.between(3, 13)))
+    herd = @found_herd(pick(downcurrent_edge(current), edit rng), members)
+    events.push(Event { herd, kind: :arrived })
   }
 
   events
@@ -264,15 +311,10 @@ fn shelter(edit pigs: [Pig], lodger: Lodger, edit rng: Rng) -> PigId? {
 
 // This leaves a herd that has joined another in the list, with no members.
 fn Population.join_lonely_herds(edit self, edit events: List<Event>) {
-  claim @roll == old @roll
-  claim every layer: Layer, roll: Roll {
-    if (old self).rests_after(layer, roll) { @rests_after(layer, roll) }
-  }
+  claim @has_moved_nobody(old self)
 
   for index in 0..@herds.size {
-    invariant every layer: Layer, roll: Roll {
-      if (old self).rests_after(layer, roll) { @rests_after(layer, roll) }
-    }
+    invariant @has_moved_nobody(old self)
 
     lonely = @herds[index]
     if not (1 <= lonely.members.size <= lonely_size) { continue }
@@ -291,21 +333,11 @@ fn can_take_in(host: Herd, guests: Herd) -> Bool {
 }
 
 fn Population.divide_crowded_herds(edit self, edit events: List<Event>, edit rng: Rng) {
-  claim @roll.has_grown_from(old @roll)
-  claim every layer: Layer, roll: Roll {
-    if (old self).rests_after(layer, roll) and (old @roll).has_grown_from(roll) {
-      @rests_after(layer, roll)
-    }
-  }
+  claim @has_moved_nobody(old self)
 
   herd_count = @herds.size
   for index in 0..herd_count {
-    invariant @roll.has_grown_from(old @roll)
-    invariant every layer: Layer, roll: Roll {
-      if (old self).rests_after(layer, roll) and (old @roll).has_grown_from(roll) {
-        @rests_after(layer, roll)
-      }
-    }
+    invariant @has_moved_nobody(old self)
 
     size = @herds[index].members.size
     if size < crowded_size { continue }

@@ -9,12 +9,32 @@ const ruler = "....:....1....:....2....:....3....:....4....:....5...."
 // The first line of each fall has a label, which says when and where it fell.
 type Line { label: Text, words: List<Word> }
 
+// The mark of the ruler that a line's word starts under, whether or not it has been eaten.
+spec fn Line.column_of(self, at: Int) -> Int {
+  require 0 <= at <= @words.size
+
+  1 + @words[..at].sum(word => word.text.size + 1)
+}
+
+// Every word that fell, in the order that the core is read.
+pub spec fn words_from_top(layer: Layer) -> [Word] {
+  layer.falls.reversed().flat_map(fall => fall.words)
+}
+
 // Lines are broken by the words as they fell, so eating never moves the ones that are left.
 fn lay_out(layer: Layer) -> List<Line> {
+  claim result.flat_map(line => line.words) == words_from_top(layer)
+
   var lines = List<Line>()
-  for fall in reverse layer.falls {
+  for at, fall in reverse layer.falls {
+    invariant lines.flat_map(line => line.words)
+      == layer.falls[at..].reversed().flat_map(done => done.words)
+
+    spec above = lines.flat_map(line => line.words)
     var line = Line { label: "{fall.month.title[..3]} {fall.place.name()}", words: [] }, used = 0
-    for word in fall.words {
+    for position, word in fall.words {
+      invariant lines.flat_map(done => done.words) + line.words == above + fall.words[..position]
+
       if used + word.text.size > mud_width {
         lines.push(line)
         line = Line { label: "", words: [] }
@@ -45,16 +65,54 @@ pub fn draw(year_number: Int, layer: Layer) -> Text {
   drawing + " ".repeat(margin_width) + "  +-" + "-".repeat(mud_width) + "-+\n"
 }
 
-// An eaten word, and the address of its gap, such as b14 for line b and column 14 of the ruler.
-pub data Credit { pig: PigId, word: Word, address: Text }
+// An eaten word, and where its gap is. Lines count from 0, and columns from 1, as the ruler does.
+pub data Credit { pig: PigId, word: Word, line: Size, column: Int }
+
+// Such as b14, for line b and column 14 of the ruler.
+pub fn Credit.address(self) -> Text { "{line_letter(@line)}{@column}" }
+
+spec fn Credit.comes_before(self, other: Credit) -> Bool {
+  @line < other.line or (@line == other.line and @column < other.column)
+}
+
+spec fn Credit.points_at_its_word(self, lines: [Line]) -> Bool {
+  @line < lines.size and any at, word in lines[@line].words {
+    word == @word and @column == lines[@line].column_of(at)
+  }
+}
 
 pub fn credits(layer: Layer) -> List<Credit> {
+  // Each eaten word is credited once, to its eater, and no other word is.
+  claim result.map(credit => credit.word)
+    == words_from_top(layer).filter(word => word.eater is not none)
+  claim every credit in result { credit.word.eater?.pig == credit.pig }
+
+  // Each credit has the address of its own gap, and no two have the same.
+  claim every credit in result { credit.points_at_its_word(lay_out(layer)) }
+  claim every later, credit in result {
+    every earlier in 0..later { result[earlier].comes_before(credit) }
+  }
+
+  lines = lay_out(layer)
   var found = List<Credit>()
-  for index, line in lay_out(layer) {
+  for index, line in lines {
+    invariant found.map(credit => credit.word)
+      == lines[..index].flat_map(done => done.words).filter(word => word.eater is not none)
+    invariant every credit in found { credit.line < index and credit.points_at_its_word(lines) }
+
+    spec above = found.map(credit => credit.word)
     var column = 1
-    for word in line.words {
+    for at, word in line.words {
+      invariant column == line.column_of(at)
+      invariant found.map(credit => credit.word)
+        == above + line.words[..at].filter(done => done.eater is not none)
+      invariant every credit in found { credit.points_at_its_word(lines) }
+      invariant every credit in found {
+        credit.line < index or (credit.line == index and credit.column < column)
+      }
+
       if word.eater is some(eater) {
-        found.push(Credit { pig: eater.pig, word, address: "{line_letter(index)}{column}" })
+        found.push(Credit { pig: eater.pig, word, line: index, column })
       }
 
       column += word.text.size + 1

@@ -31,6 +31,7 @@ test "the newest fall is on top, and a gap is as wide as its word" {
 }
 
 test "an eaten word's address is where its gap begins" {
-  expect credits(nibbled_layer()).map(credit => "{credit.pig} {credit.address} {credit.word.text}")
+  expect credits(nibbled_layer())
+      .map(credit => "{credit.pig} {credit.address()} {credit.word.text}")
     == ["4 b5 herring", "4 c11 cutlery."]
 }

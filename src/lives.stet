@@ -141,7 +141,7 @@ fn Meal.lines(self) -> Text {
   margin = "    year {@year}".pad_end(12)
   var lines = "", line = copy margin
   for credit in @credits {
-    entry = "  {credit.address} {credit.word.text}"
+    entry = "  {credit.address()} {credit.word.text}"
     if line.size + entry.size > page_width {
       lines.add(line + "\n")
       line = " ".repeat(margin.size)

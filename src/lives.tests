@@ -1,7 +1,8 @@
 import ./mud { Word }
 
 fn credit(address: Str, text: Str, richness: Int) -> Credit {
-  Credit { pig: 0, word: Word { text, richness }, address }
+  column = address[1..].to_int() else panic("not an address")
+  Credit { pig: 0, word: Word { text, richness }, line: Int(address[0] - 'a'), column }
 }
 
 test "a life lists its words by year, with their addresses" {

@@ -53,16 +53,48 @@ fn lay_out(layer: Layer) -> List<Line> {
 
 fn line_letter(index: Size) -> Char { Char("abcdefghijklmnopqrstuvwxyz"[index]) }
 
-pub fn draw(year_number: Int, layer: Layer) -> Text {
-  var drawing = "YEAR {year_number}".pad_end(margin_width) + "  +-{ruler}-+\n"
-  for index, line in lay_out(layer) {
-    remains = line.words.map(word => word.remains()).join(" ")
-    drawing.add(
-      "{line.label.pad_end(margin_width)}{line_letter(index)} | {remains.pad_end(mud_width)} |\n"
-    )
+fn Line.mud(self) -> Text {
+  // Each word, or its gap, starts at its column, with a space before the next.
+  claim result.size == max(@column_of(@words.size) - 2, 0)
+  claim every at, word in @words {
+    appears_at(result.bytes, word.remains().bytes, @column_of(at) - 1)
   }
 
-  drawing + " ".repeat(margin_width) + "  +-" + "-".repeat(mud_width) + "-+\n"
+  claim every at in 1..@words.size { result[@column_of(at) - 2] == ' ' }
+
+  @words.map(word => word.remains()).join(" ")
+}
+
+fn Line.row(self, index: Size) -> Text {
+  claim result.contains("{line_letter(index)} | {@mud()}")
+
+  "{@label.pad_end(margin_width)}{line_letter(index)} | {@mud().pad_end(mud_width)} |\n"
+}
+
+pub fn draw(year_number: Int, layer: Layer) -> Text {
+  // Every line is drawn, beside the letter that its addresses have.
+  claim every index, line in lay_out(layer) { result.contains(line.row(index)) }
+
+  var drawing = "YEAR {year_number}".pad_end(margin_width) + "  +-{ruler}-+\n"
+  lines = lay_out(layer)
+  for index, line in lines {
+    invariant every done in 0..index { drawing.contains(lines[done].row(done)) }
+
+    row = line.row(index)
+    proof adding_keeps_text(drawing.bytes, row.bytes)
+    drawing.add(row)
+  }
+
+  floor = " ".repeat(margin_width) + "  +-" + "-".repeat(mud_width) + "-+\n"
+  proof adding_keeps_text(drawing.bytes, floor.bytes)
+  drawing + floor
+}
+
+proof fn adding_keeps_text(text: [u8], more: [u8]) {
+  claim (text + more).contains(more)
+  claim every piece: Text {
+    if text.contains(piece.bytes) { (text + more).contains(piece.bytes) }
+  }
 }
 
 // An eaten word, and where its gap is. Lines count from 0, and columns from 1, as the ruler does.

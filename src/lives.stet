@@ -51,28 +51,109 @@ pub type Life {
   meals: List<Meal> = [],
 }
 
+spec fn Life.credits_in(self, year: Int) -> [Credit] {
+  @meals.filter(meal => meal.year == year).flat_map(meal => meal.credits)
+}
+
 // Reads the history from the bottom up. The result is in order of PigId, so the eldest come first.
 pub fn gather(history: History) -> List<Life> {
+  claim result.size == history.roll.pigs.size
+  claim every pig, life in result { life.name == history.roll.pigs[pig] }
+
+  // For each year, a life has all of that sea pig's credits, once each, and nobody else's.
+  claim every year in history.years {
+    every pig, life in result {
+      life.credits_in(year.number) == core.credits(year.layer).filter(credit => credit.pig == pig)
+    }
+  }
+
+  // No credit is for a sea pig without a life, and no meal is in a year that didn't happen.
+  claim every year in history.years {
+    every credit in core.credits(year.layer) { credit.pig < result.size }
+  }
+
+  claim every life in result {
+    every meal in life.meals { 1 <= meal.year <= history.years.size }
+  }
+
   var rng = random.stream(history.seed, 2), deck = Deck(habits)
   var lives = history.roll.pigs.map(name => Life { name, habit: deck.deal(edit rng) })
-  for year in history.years {
-    for trail in year.layer.trails {
-      for pig in trail.members { lives[pig].steps += trail.path.size - 1 }
+  for at, year in history.years {
+    invariant lives.size == history.roll.pigs.size
+    invariant every pig, life in lives { life.name == history.roll.pigs[pig] }
+    invariant every life in lives {
+      every meal in life.meals { 1 <= meal.year <= at }
     }
 
-    for credit in core.credits(year.layer) { lives[credit.pig].add_credit(year.number, credit) }
-    for event in year.events { record(edit lives, event, year, history.roll) }
+    invariant every done in history.years[..at] {
+      every pig, life in lives {
+        life.credits_in(done.number) == core.credits(done.layer).filter(credit => credit.pig == pig)
+      }
+    }
+
+    invariant every done in history.years[..at] {
+      every credit in core.credits(done.layer) { credit.pig < lives.size }
+    }
+
+    prove every life in lives { life.credits_in(year.number) == [] }
+    add_meals(edit lives, year.number, core.credits(year.layer))
+    add_deeds(edit lives, year, history.roll)
   }
 
   lives
 }
 
+fn add_meals(edit lives: [Life], year: Int, credits: [Credit]) {
+  claim every credit in credits { credit.pig < lives.size }
+  claim every pig, life in lives {
+    life.has_gained((old lives)[pig], year, credits.filter(credit => credit.pig == pig))
+  }
+
+  for at, credit in credits {
+    invariant every pig, life in lives {
+      life.has_gained((old lives)[pig], year, credits[..at].filter(done => done.pig == pig))
+    }
+
+    lives[credit.pig].add_credit(year, credit)
+  }
+}
+
+// The life has these further credits in that year, and its other years are as they were.
+spec fn Life.has_gained(self, before: Life, year: Int, credits: [Credit]) -> Bool {
+  @name == before.name
+    and @credits_in(year) == before.credits_in(year) + credits
+    and every other: Int {
+      other == year or @credits_in(other) == before.credits_in(other)
+    }
+    and every meal in @meals { meal.year == year or before.meals.has(meal) }
+}
+
+spec fn have_same_meals(lives: [Life], before: [Life]) -> Bool {
+  lives.size == before.size and every pig, life in lives {
+    life.name == before[pig].name and life.meals == before[pig].meals
+  }
+}
+
+fn add_deeds(edit lives: [Life], year: Year, roll: Roll) {
+  claim have_same_meals(lives, old lives)
+
+  for trail in year.layer.trails {
+    for pig in trail.members { lives[pig].steps += trail.path.size - 1 }
+  }
+
+  for event in year.events { record(edit lives, event, year, roll) }
+}
+
 fn Life.add_credit(edit self, year: Int, credit: Credit) {
+  claim @has_gained(old self, year, [credit])
+
   if @meals.last()?.year != year { @meals.push(Meal { year, credits: [] }) }
   @meals[@meals.size - 1].credits.push(credit)
 }
 
 fn record(edit lives: [Life], event: Event, year: Year, roll: Roll) {
+  claim have_same_meals(lives, old lives)
+
   trail = year.layer.trails.first_where(trail => trail.herd == event.herd) else {
     panic("an event befell a herd that has no trail")
   }

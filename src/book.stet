@@ -1,7 +1,7 @@
 // Puts the pages in order.
 import ./core
-import ./history { History }
-import ./lives
+import ./history { History, Year }
+import ./lives { Life }
 import ./notes { Surveyor }
 import ./prose { page_width, paragraph }
 import ./seabed
@@ -22,19 +22,34 @@ const key_to_the_lives = """
 
 // Passes the book to `add` a piece at a time.
 pub fn write<E>(history: History, add: fn([u8]) fails E) uses nothing {
+  // Every layer is drawn once, newest first.
+  claim before write_layer(year, _) { year == history.years.reversed().get(write_layer.calls.size) }
+  claim if succeeds { write_layer.calls.size == history.years.size }
+
+  // Every life is printed once.
+  claim before write_life(life, _) { life == lives.gather(history).get(write_life.calls.size) }
+  claim if succeeds { write_life.calls.size == history.roll.pigs.size }
+
   add(title_page(history))
   add(heading("THE CORE"))
   var surveyor = Surveyor(history)
   for year in reverse history.years {
-    add("\n" + core.draw(year.number, year.layer))
+    write_layer(year, add)
     add(surveyor.note(year))
   }
 
   add("\nBelow this the corer met older mud, and would go no further.\n")
   add(heading("THE LIVES") + "\n" + running_text(key_to_the_lives))
-  for life in lives.gather(history) { add("\n" + life.page()) }
+  for life in lives.gather(history) { write_life(life, add) }
   add("\n" + running_text(reckoning(history)))
 }
+
+// A claim can't name the calls of `add`, so it names the calls of these two.
+fn write_layer<E>(year: Year, add: fn([u8]) fails E) {
+  add("\n" + core.draw(year.number, year.layer))
+}
+
+fn write_life<E>(life: Life, add: fn([u8]) fails E) { add("\n" + life.page()) }
 
 fn running_text(text: Str) -> Text { paragraph("", text.replace("\n", " ")) }
 

@@ -192,15 +192,31 @@ fn record(edit lives: [Life], event: Event, year: Year, roll: Roll) {
 }
 
 pub fn Life.page(self) -> Text {
+  // A page is the name, the story, and then each meal's lines, once and in order.
+  claim result.bytes
+    == @name.upper_ascii().bytes
+      + "\n".bytes
+      + @story().bytes
+      + @meals.flat_map(meal => meal.lines().bytes)
+
+  var page = @name.upper_ascii() + "\n" + @story()
+  spec top = page.bytes
+  for at, meal in @meals {
+    invariant page.bytes == top + @meals[..at].flat_map(done => done.lines().bytes)
+
+    page.add(meal.lines())
+  }
+
+  page
+}
+
+fn Life.story(self) -> Text {
   var sentences = @deeds
   if not @children.is_empty() { sentences.push("Parent of {listed(@children)}.") }
   if @steps > 0 { sentences.push(@habit) }  // Most habits only show on the march.
   sentences.push(@summary())
   sentences.push(@ending else "Is down there still.")
-
-  var page = @name.upper_ascii() + "\n" + paragraph("  ", sentences.join(" "))
-  for meal in @meals { page.add(meal.lines()) }
-  page
+  paragraph("  ", sentences.join(" "))
 }
 
 fn Life.summary(self) -> Text {
@@ -217,19 +233,70 @@ fn Life.summary(self) -> Text {
 
 const punctuation = ascii_set(",.")
 
+// What's left of a text without its spaces and line breaks.
+spec fn ink(text: [u8]) -> [u8] {
+  opaque
+  text.filter(byte => byte != ' ' and byte != '\n')
+}
+
+spec fn ink_of(credit: Credit) -> [u8] { ink(credit.address().bytes) + ink(credit.word.text.bytes) }
+
+proof fn ink_adds_up(a: [u8], b: [u8]) { claim ink(a + b) == ink(a) + ink(b) }
+
+proof fn blank_has_no_ink(text: [u8]) {
+  require every byte in text { byte == ' ' or byte == '\n' }
+  claim ink(text) == []
+}
+
+proof fn entry_has_ink(address: [u8], word: [u8]) {
+  claim ink("  ".bytes + address + " ".bytes + word) == ink(address) + ink(word)
+
+  blank_has_no_ink("  ".bytes)
+  blank_has_no_ink(" ".bytes)
+  ink_adds_up("  ".bytes, address)
+  ink_adds_up("  ".bytes + address, " ".bytes)
+  ink_adds_up("  ".bytes + address + " ".bytes, word)
+}
+
+proof fn padding_has_no_ink(text: [u8], width: Int) {
+  claim ink(text.pad_end(width, ' ')) == ink(text)
+}
+
 // A line never breaks between an address and its word.
 fn Meal.lines(self) -> Text {
+  // They have the year, then each word once after its address, and nothing else.
+  claim ink(result.bytes) == ink("year {@year}".bytes) + @credits.flat_map(credit => ink_of(credit))
+
   margin = "    year {@year}".pad_end(12)
+  proof padding_has_no_ink("    year {@year}".bytes, 12)
+  prove ink(margin.bytes) == ink("year {@year}".bytes)
   var lines = "", line = copy margin
-  for credit in @credits {
+  for at, credit in @credits {
+    invariant ink(lines.bytes) + ink(line.bytes)
+      == ink("year {@year}".bytes) + @credits[..at].flat_map(done => ink_of(done))
+
     entry = "  {credit.address()} {credit.word.text}"
-    if line.size + entry.size > page_width {
-      lines.add(line + "\n")
-      line = " ".repeat(margin.size)
+    prove ink(entry.bytes) == ink_of(credit) by {
+      entry_has_ink(credit.address().bytes, credit.word.text.bytes)
     }
 
+    spec so_far = ink(lines.bytes) + ink(line.bytes)
+    if line.size + entry.size > page_width {
+      proof blank_has_no_ink("\n".bytes)
+      proof ink_adds_up(line.bytes, "\n".bytes)
+      proof ink_adds_up(lines.bytes, line.bytes + "\n".bytes)
+      lines.add(line + "\n")
+      line = " ".repeat(margin.size)
+      proof blank_has_no_ink(line.bytes)
+    }
+
+    prove ink(lines.bytes) + ink(line.bytes) == so_far
+    proof ink_adds_up(line.bytes, entry.bytes)
     line.add(entry)
   }
 
+  proof blank_has_no_ink("\n".bytes)
+  proof ink_adds_up(lines.bytes, line.bytes)
+  proof ink_adds_up(lines.bytes + line.bytes, "\n".bytes)
   lines + line + "\n"
 }

@@ -59,6 +59,9 @@ pub fn feast(edit layer: Layer, fall: Size, edit rng: Rng) {
       invariant layer.falls == (old layer).falls and layer.walks_on_from(old layer)
       invariant every eater in diners { eater.trail < trail and layer.is_standing_on(eater, fall) }
 
+      // The herd keeps the scent, which is why each step toward the whale is upcurrent.
+      invariant layer.current.carries_scent(goal, layer.trails[trail].place())
+
       layer.walk(trail, seabed.step_toward(layer.trails[trail].place(), goal))
     }
 

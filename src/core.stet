@@ -86,7 +86,6 @@ pub fn draw(year_number: Int, layer: Layer) -> Text {
   }
 
   floor = " ".repeat(margin_width) + "  +-" + "-".repeat(mud_width) + "-+\n"
-  proof adding_keeps_text(drawing.bytes, floor.bytes)
   drawing + floor
 }
 
@@ -138,10 +137,6 @@ pub fn credits(layer: Layer) -> List<Credit> {
       invariant column == line.column_of(at)
       invariant found.map(credit => credit.word)
         == above + line.words[..at].filter(done => done.eater is not none)
-      invariant every credit in found { credit.points_at_its_word(lines) }
-      invariant every credit in found {
-        credit.line < index or (credit.line == index and credit.column < column)
-      }
 
       if word.eater is some(eater) {
         found.push(Credit { pig: eater.pig, word, line: index, column })

@@ -19,7 +19,6 @@ pub fn Foraging.pass_month(edit self, edit layer: Layer, edit rng: Rng) {
   // Herds that share a fall take their bites in no fixed order.
   var diners = List<(Eater, Size)>()
   for trail in 0..layer.trails.size {
-    invariant layer.walks_on_from(old layer)
     invariant every diner in diners {
       diner.0.trail < trail and layer.is_standing_on(diner.0, diner.1)
     }
@@ -51,11 +50,13 @@ pub fn feast(edit layer: Layer, fall: Size, edit rng: Rng) {
   goal = layer.falls[fall].place
   var diners = List<Eater>()
   for trail in 0..layer.trails.size {
+    // Nothing is eaten until every herd has arrived, and those that have stay where they are.
     invariant layer.falls == (old layer).falls and layer.walks_on_from(old layer)
     invariant every eater in diners { eater.trail < trail and layer.is_standing_on(eater, fall) }
 
     if not layer.current.carries_scent(goal, layer.trails[trail].place()) { continue }
     while layer.trails[trail].place() != goal {
+      // One herd's walk disturbs neither the falls nor the herds that are waiting.
       invariant layer.falls == (old layer).falls and layer.walks_on_from(old layer)
       invariant every eater in diners { eater.trail < trail and layer.is_standing_on(eater, fall) }
 
@@ -70,7 +71,6 @@ pub fn feast(edit layer: Layer, fall: Size, edit rng: Rng) {
 
   if diners.is_empty() { panic("the whale fell where no herd could reach it") }
   while layer.falls[fall].has_food() {
-    invariant layer.walks_on_from(old layer)
     invariant every eater in diners { layer.is_standing_on(eater, fall) }
 
     rng.shuffle(edit diners)

@@ -64,7 +64,6 @@ pub fn simulate(seed: Int, year_count: YearCount) -> History uses nothing {
   whale_year = world.rng.between(year_count / 3 + 1, year_count - year_count / 4)
   for number in 1..=year_count {
     invariant years.size == number - 1 and are_unbroken(years)
-    invariant world.population.roll.has_grown_from(world.walkers)
     invariant every year in years { world.walkers.lists_all_in(year.layer) }
     invariant if years.size > 0 {
       world.population.rests_after(years[years.size - 1].layer, world.walkers)
@@ -131,8 +130,6 @@ fn World.pass_months(edit self, edit layer: Layer, fall_count: Size) {
   news_months = @rng.sample(Month.all[..10], fall_count)
   var appetites = Foraging(@rng.between(1, 2))
   for month in Month.all {
-    invariant layer.walks_on_from(old layer)
-
     if news_months.has(month) { layer.settle(@next_fall(month, layer)) }
     appetites.pass_month(edit layer, edit @rng)
   }

@@ -1,4 +1,6 @@
 // The closing pages: each sea pig's life, with the words that it ate.
+part proofs/lives
+
 import random
 import ./core { Credit }
 import ./history { History, Year }
@@ -79,8 +81,6 @@ pub fn gather(history: History) -> List<Life> {
   var rng = random.stream(history.seed, 2), deck = Deck(habits)
   var lives = history.roll.pigs.map(name => Life { name, habit: deck.deal(edit rng) })
   for at, year in history.years {
-    invariant lives.size == history.roll.pigs.size
-    invariant every pig, life in lives { life.name == history.roll.pigs[pig] }
     invariant every life in lives {
       every meal in life.meals { 1 <= meal.year <= at }
     }
@@ -89,10 +89,6 @@ pub fn gather(history: History) -> List<Life> {
       every pig, life in lives {
         life.credits_in(done.number) == core.credits(done.layer).filter(credit => credit.pig == pig)
       }
-    }
-
-    invariant every done in history.years[..at] {
-      every credit in core.credits(done.layer) { credit.pig < lives.size }
     }
 
     prove every life in lives { life.credits_in(year.number) == [] }
@@ -241,27 +237,6 @@ spec fn ink(text: [u8]) -> [u8] {
 
 spec fn ink_of(credit: Credit) -> [u8] { ink(credit.address().bytes) + ink(credit.word.text.bytes) }
 
-proof fn ink_adds_up(a: [u8], b: [u8]) { claim ink(a + b) == ink(a) + ink(b) }
-
-proof fn blank_has_no_ink(text: [u8]) {
-  require every byte in text { byte == ' ' or byte == '\n' }
-  claim ink(text) == []
-}
-
-proof fn entry_has_ink(address: [u8], word: [u8]) {
-  claim ink("  ".bytes + address + " ".bytes + word) == ink(address) + ink(word)
-
-  blank_has_no_ink("  ".bytes)
-  blank_has_no_ink(" ".bytes)
-  ink_adds_up("  ".bytes, address)
-  ink_adds_up("  ".bytes + address, " ".bytes)
-  ink_adds_up("  ".bytes + address + " ".bytes, word)
-}
-
-proof fn padding_has_no_ink(text: [u8], width: Int) {
-  claim ink(text.pad_end(width, ' ')) == ink(text)
-}
-
 // A line never breaks between an address and its word.
 fn Meal.lines(self) -> Text {
   // They have the year, then each word once after its address, and nothing else.
@@ -280,7 +255,6 @@ fn Meal.lines(self) -> Text {
       entry_has_ink(credit.address().bytes, credit.word.text.bytes)
     }
 
-    spec so_far = ink(lines.bytes) + ink(line.bytes)
     if line.size + entry.size > page_width {
       proof blank_has_no_ink("\n".bytes)
       proof ink_adds_up(line.bytes, "\n".bytes)
@@ -290,8 +264,6 @@ fn Meal.lines(self) -> Text {
       proof blank_has_no_ink(line.bytes)
     }
 
-    prove ink(lines.bytes) + ink(line.bytes) == so_far
-    proof ink_adds_up(line.bytes, entry.bytes)
     line.add(entry)
   }
 

@@ -160,7 +160,6 @@ fn Population.admit_strangers(edit self, current: Current, edit rng: Rng) -> Lis
 
   var events = List<Event>()
   while @herds.size < min_herds {
-    invariant @roll.has_grown_from(old @roll)
     invariant every herd in @herds { (old @herds).has(herd) or herd.is_unknown_to(old @roll) }
 
     members = List.filled_by(rng.between(3, 5), _ => @new_pig(rng.between(3, 13)))

@@ -122,3 +122,10 @@ test "a history long enough to run out of names still adds up" {
   check_tallies(reading)
   check_against_record(reading, past)
 }
+
+test "the title gives the seed and the number of years" {
+  expect printed(history.simulate(-4, 1)).lines()[1]
+    == "Core no. -4, being 1 year of the deep seabed"
+  expect printed(history.simulate(9, 3)).lines()[1]
+    == "Core no. 9, being 3 years of the deep seabed"
+}

@@ -21,3 +21,10 @@ test "a herd passes an older fall for the freshest, and stops when it's full" (s
     == ["Worm Script", "Long Ooze", "Little Dimple", "Glass Garden"]
   expect layer.falls.map(fall => eaten_richness(fall)) == [[], [8, 5], []]
 }
+
+test "a herd that smells nothing wanders upcurrent, as far as the edge" {
+  var rng = random.new(1), layer = Layer(:east), foraging = Foraging(1)
+  layer.start_trail(0, [0], Place { east: 0, south: 1 })
+  for _ in 0..600 { foraging.pass_month(edit layer, edit rng) }
+  expect layer.trails[0].path.map(place => Int(place.east)) == [0, 1, 2, 3, 4]
+}

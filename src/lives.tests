@@ -19,6 +19,14 @@ test "a life lists its words by year, with their addresses" {
   ]
 }
 
+test "the best word is the richest, and not the longest, first or last" {
+  var life = Life { name: "Moll", habit: "" }
+  life.add_credit(1, credit("a1", "enormous", 2))
+  life.add_credit(2, credit("a1", "ox.", 9))
+  life.add_credit(3, credit("a1", "storm", 6))
+  expect life.summary() == "Went nowhere, and ate three words, of which the best was 'ox'."
+}
+
 test "every sea pig has a life, even one that never ate" (seed: Int) {
   past = history.simulate(seed, 10)
   lives = gather(past)

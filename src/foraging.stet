@@ -45,7 +45,7 @@ pub fn Foraging.pass_month(edit self, edit layer: Layer, edit rng: Rng) {
 // there, and they take a word each in turn until there's no food left.
 pub fn feast(edit layer: Layer, fall: Size, edit rng: Rng) {
   claim layer.walks_on_from(old layer)
-  claim not layer.falls[fall].has_food()
+  claim layer.falls.size == (old layer).falls.size and not layer.falls[fall].has_food()
 
   goal = layer.falls[fall].place
   var diners = List<Eater>()

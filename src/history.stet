@@ -21,6 +21,19 @@ pub type History {
   claim every at, year in @years { year.number == at + 1 }
   claim are_unbroken(@years)
 
+  // The current swings by at least a right angle from each year to the next.
+  claim every at in 1..@years.size {
+    has_swung(@years[at - 1].layer.current, @years[at].layer.current)
+  }
+
+  // One whale falls, and nothing that can be eaten is left in her layer.
+  claim @years.count(year => year.weather is :whale_fall) == 1
+  claim every year in @years {
+    if year.weather is :whale_fall { year.layer.is_picked_clean() }
+  }
+
+pub spec fn has_swung(from: Current, to: Current) -> Bool { from.dx * to.dx + from.dy * to.dy <= 0 }
+
 // Nobody moves between years, even by changing herds, or goes missing and turns up again.
 pub spec fn are_unbroken(years: [Year]) -> Bool {
   every at in 1..years.size {
@@ -64,9 +77,11 @@ pub fn simulate(seed: Int, year_count: YearCount) -> History uses nothing {
   whale_year = world.rng.between(year_count / 3 + 1, year_count - year_count / 4)
   for number in 1..=year_count {
     invariant years.size == number - 1 and are_unbroken(years)
+    invariant years.count(year => year.weather is :whale_fall) == Int(number > whale_year)
     invariant every year in years { world.walkers.lists_all_in(year.layer) }
     invariant if years.size > 0 {
       world.population.rests_after(years[years.size - 1].layer, world.walkers)
+        and world.current == years[years.size - 1].layer.current
     }
 
     years.push(world.run_year(number, number == whale_year))
@@ -88,7 +103,9 @@ fn World.new(seed: Int) -> World {
 
 fn World.run_year(edit self, number: Int, is_whale_year: Bool) -> Year {
   proved require @population.roll.has_grown_from(@walkers)
-  claim result.number == number
+  claim result.number == number and (result.weather is :whale_fall) == is_whale_year
+  claim result.layer.current == @current and has_swung(old @current, @current)
+  claim if is_whale_year { result.layer.is_picked_clean() }
   claim @walkers.has_grown_from(old @walkers) and @population.roll.has_grown_from(@walkers)
   claim @walkers.lists_all_in(result.layer) and @population.rests_after(result.layer, @walkers)
   claim every last: Layer {
@@ -113,7 +130,7 @@ fn World.run_year(edit self, number: Int, is_whale_year: Bool) -> Year {
 
 fn World.change_weather(edit self, is_whale_year: Bool) {
   // The current swings by at least a right angle, or every herd would end up against one edge.
-  claim @current.dx * (old @current).dx + @current.dy * (old @current).dy <= 0
+  claim has_swung(old @current, @current)
   claim (@weather is :whale_fall) == is_whale_year
 
   @current = Current.all[(Int(@current) + @rng.between(2, 6)) % Current.all.size]
@@ -151,7 +168,8 @@ fn World.next_fall(edit self, month: Month, layer: Layer) -> Fall {
 
 // The whale is the year's only news, and lands where as many herds as possible can reach her.
 fn World.drop_whale(edit self, edit layer: Layer) {
-  claim layer.walks_on_from(old layer)
+  proved require layer.falls.is_empty()
+  claim layer.walks_on_from(old layer) and layer.is_picked_clean()
 
   var grounds = seabed.places()
   @rng.shuffle(edit grounds)

@@ -106,6 +106,10 @@ pub spec fn Layer.walks_on_from(self, before: Layer) -> Bool {
     }
 }
 
+pub spec fn Layer.is_picked_clean(self) -> Bool {
+  every fall in @falls { not fall.has_food() }
+}
+
 pub spec fn Layer.has_herd(self, herd: HerdId) -> Bool {
   any trail in @trails { trail.herd == herd }
 }

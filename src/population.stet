@@ -128,7 +128,8 @@ pub fn Population.new(edit rng: Rng) -> Population {
 // at the plain's downcurrent edge.
 pub fn Population.begin_year(edit self, edit layer: Layer, edit rng: Rng) -> List<Event> {
   proved require layer.trails.is_empty()
-  claim @is_out_on(layer) and layer.current == (old layer).current
+  claim @is_out_on(layer)
+  claim layer.current == (old layer).current and layer.falls == (old layer).falls
   claim @roll.has_grown_from(old @roll) and @roll.lists_all_in(layer)
   claim every last: Layer, roll: Roll {
     if (old self).rests_after(last, roll) and (old @roll).has_grown_from(roll) {

@@ -51,7 +51,12 @@ fn lay_out(layer: Layer) -> List<Line> {
   lines
 }
 
-fn line_letter(index: Size) -> Char { Char("abcdefghijklmnopqrstuvwxyz"[index]) }
+fn line_letter(index: Size) -> Char {
+  // No two lines share a letter, or an address could name two gaps.
+  claim Int(result) == 'a' + index
+
+  Char("abcdefghijklmnopqrstuvwxyz"[index])
+}
 
 fn Line.mud(self) -> Text {
   // Each word, or its gap, starts at its column, with a space before the next.

@@ -10,6 +10,7 @@
 1. Every fallen word is either still in the mud or credited to exactly one sea pig.
 2. An eaten word leaves a gap of exactly its width, so the closing pages fit back into the core.
 3. A herd eats only where it has really walked, and it walks one ground at a time, upcurrent.
+   A sea pig is in one herd at a time, and both wake where they stopped the year before.
 4. The notes and the lives never contradict a herd's travels.
 5. The richest word of a fall goes first, and a lean year loses nothing.
 6. The greatest feast in history reads only "and then, slowly, the".
@@ -25,9 +26,11 @@
 - A sea pig eats one or two words a year at most, except at the greatest feast.
 - Punctuation is part of its word, and is eaten with it.
 - Births, deaths, crabs, joinings and divisions happen at the year's end, where the herd stopped.
-- Well-fed sea pigs have more young. A herd of seven or more divides, and one of one or two joins a
-  herd that it meets, if there's room. When fewer than three herds are left, strangers walk in at
-  the downcurrent edge.
+- Only a sea pig that ate this year has young, and more words make that likelier. One that has gone
+  four years running without a word may die of hunger, and none walks for more than 16 years.
+- A herd of seven or more divides, and one of one or two joins a herd that it meets, if there's
+  room. When fewer than three herds are left, strangers walk in at the downcurrent edge.
+- A herd that ends a later year on the ground where the whale fell is noted as among her bones.
 - No name is used twice. When a list runs out, it starts again with a number, as in Tansy-2.
 - The number of years is part of what chooses a history, so a longer core with the same seed isn't
   a continuation of a shorter one.

@@ -31,24 +31,60 @@ memory: 100,000 years take about 4 seconds and 750 MB, and make a 200 MB book. T
 if the book can't be saved, and 2 for a bad option.
 
 ## What's proved
-These hold of the simulation's record of each year (src/layer.stet and src/mud.stet).
-- A bite credits one uneaten word to one sea pig. No other word changes hands or is lost.
-- That word is the richest one left in its fall, and a tasteless word is never eaten.
-- Whoever ate a word was in a herd that walked to the ground where it fell, and was standing there.
-- Within a year, a herd walks one ground at a time, and always upcurrent.
-- An eaten word becomes as many spaces as it had characters, and an uneaten one is unchanged.
+These hold for every seed and number of years, in any run that finishes. It isn't proved that a run
+never panics.
 
-That news arrives with none of it eaten is checked on every fall, as the program runs.
+Of the words (src/mud.stet and src/layer.stet):
+- A bite credits one uneaten word to one sea pig. No other word changes hands, and no word or fall
+  is lost, moved or altered.
+- No word is eaten while a richer one of its fall is left, and a tasteless word is never eaten.
+- Every history has one whale fall, and nothing edible is left of it. That what's left reads "and
+  then, slowly, the" is only tested.
+
+Of the herds (src/layer.stet, src/population.stet and src/history.stet):
+- Whoever ate a word was in a herd that walked to the ground where it fell, and was standing there.
+- In a year, a herd has one trail, and a sea pig is in at most one herd.
+- A herd walks one ground at a time, and always upcurrent. Its step changes no other herd's trail,
+  and nobody's herd.
+- A herd or a sea pig that has walked before wakes where it stopped the year before, even if the
+  sea pig has changed herds. Neither can miss a year and come back. Where a newborn, a new herd or
+  a stranger first wakes is only tested.
+- The current swings by at least a right angle each year.
+
+Of the book (src/core.stet, src/lives.stet and src/book.stet):
+- The core's lines have every word that fell, once each and in order. An uneaten word is drawn
+  unchanged, and an eaten one as just as many spaces.
+- Each eaten word is listed once, on its eater's page and no other, under its year. No uneaten word
+  is listed.
+- A listed word's line and column are those of its own gap, and no two in a year have the same.
+- Every layer is written once, newest first, and every sea pig's page is written once.
+
+Those proofs stop short of the page's layout. That the ruler lines up with the columns, that an
+address is spelled as in b14, and the spaces and line breaks in a list of words are only tested. So
+is the last step, which hands each layer and page to the output.
+
+The compiler also checks that neither the simulation nor the book can read the clock, a file or
+unseeded random numbers.
+
+## What's checked as it runs
+News has to arrive with none of it eaten, the whale has to land where a herd can reach her, and an
+event has to befall a herd that has a trail that year. The program panics if one of these fails.
 
 ## What's only tested
-Printing that record is only tested, by reading books back for generated seeds (src/book.tests).
+Nothing is proved of the surveyor's notes, or of the story in each life. They're tested by reading
+books back for generated seeds (src/book.tests), which also tests the layout.
 - The words in the lives fill every gap exactly once, and give back all that fell.
-- The notes, the lives and the core agree on where each herd walked, ate and divided, and each herd
-  starts a year where it ended the last.
-- The greatest feast reads only "and then, slowly, the".
+- The book gives the currents, falls, routes and eaters that the simulation recorded.
+- The notes, the lives and the core agree on where each herd walked, ate and divided, when it was
+  among the whale's bones, and how many words remain.
+- A census that's kept from the notes gives each herd's size, and each life's parent, children,
+  herds, crabs, distance and death.
+- The year that lost the most reads only "and then, slowly, the".
 
-Also only tested: herds follow the freshest fall, lean years lose nothing, births, deaths and crabs
-add up, and a seed always gives the same book.
+Also only tested: herds follow the freshest fall, lean years lose nothing, a seed always gives the
+same book, and the rules in NOTES.md for appetite, hunger, young, joining, dividing, strangers and
+names. Which words count as rich nouns is written by hand in src/stories.stet, and isn't checked
+against the grammar.
 
 ## The source
 src/history.stet runs the years. `stories` and `news` make the words, `foraging` moves the herds,

@@ -44,8 +44,8 @@ Of the words (src/mud.stet and src/layer.stet):
 Of the herds (src/layer.stet, src/population.stet and src/history.stet):
 - Whoever ate a word was in a herd that walked to the ground where it fell, and was standing there.
 - In a year, a herd has one trail, and a sea pig is in at most one herd.
-- A herd walks one ground at a time, and always upcurrent. Its step changes no other herd's trail,
-  and nobody's herd.
+- A herd walks one ground at a time, and always upcurrent. A step changes no other trail, and no
+  herd's members.
 - A herd or a sea pig that has walked before wakes where it stopped the year before, even if the
   sea pig has changed herds. Neither can miss a year and come back. Where a newborn, a new herd or
   a stranger first wakes is only tested.

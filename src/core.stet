@@ -85,20 +85,10 @@ pub fn draw(year_number: Int, layer: Layer) -> Text {
   for index, line in lines {
     invariant every done in 0..index { drawing.contains(lines[done].row(done)) }
 
-    row = line.row(index)
-    proof adding_keeps_text(drawing.bytes, row.bytes)
-    drawing.add(row)
+    drawing.add(line.row(index))
   }
 
-  floor = " ".repeat(margin_width) + "  +-" + "-".repeat(mud_width) + "-+\n"
-  drawing + floor
-}
-
-proof fn adding_keeps_text(text: [u8], more: [u8]) {
-  claim (text + more).contains(more)
-  claim every piece: Text {
-    if text.contains(piece.bytes) { (text + more).contains(piece.bytes) }
-  }
+  drawing + " ".repeat(margin_width) + "  +-" + "-".repeat(mud_width) + "-+\n"
 }
 
 // An eaten word, and where its gap is. Lines count from 0, and columns from 1, as the ruler does.

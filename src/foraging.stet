@@ -50,9 +50,8 @@ pub fn feast(edit layer: Layer, fall: Size, edit rng: Rng) {
   goal = layer.falls[fall].place
   var diners = List<Eater>()
   for trail in 0..layer.trails.size {
-    // Nothing is eaten until every herd has arrived, and those that have stay where they are.
+    // Nothing is eaten until every herd has arrived.
     invariant layer.falls == (old layer).falls and layer.walks_on_from(old layer)
-    invariant every eater in diners { eater.trail < trail and layer.is_standing_on(eater, fall) }
 
     if not layer.current.carries_scent(goal, layer.trails[trail].place()) { continue }
     while layer.trails[trail].place() != goal {

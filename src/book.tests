@@ -129,3 +129,21 @@ test "the title gives the seed and the number of years" {
   expect printed(history.simulate(9, 3)).lines()[1]
     == "Core no. 9, being 3 years of the deep seabed"
 }
+
+fn story_of(name: Str, seed: Int) -> Text {
+  lives = read_book(printed(history.simulate(seed, 40))).lives
+  lives.first_where(life => life.name == name)?.story else panic("there's no {name}")
+}
+
+test "a sea pig that never tasted a word isn't remembered for chewing" {
+  story = story_of("MARJORAM", 18)
+  expect story.contains("never tasted a word") and not story.contains("Chewed")
+}
+
+test "a sea pig that led a herd, or walked alone, isn't said to have only followed" {
+  petunia = story_of("PETUNIA", 8)
+  expect petunia.contains("Led away") and not petunia.contains("always last")
+
+  // Osric was the last of his herd, and walked on from Worm Script to Far Pillow by himself.
+  expect not story_of("OSRIC", 26).contains("only in the footprints of others")
+}

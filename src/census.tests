@@ -5,7 +5,13 @@ import ./reader { PrintedLife, Reading, amount, between, blanks, sentences_in }
 import ./travels { grounds_in }
 
 // What the notes have said of one sea pig so far.
-data Animal { deeds: List<Text>, children: List<Text> = [], steps: Int = 0, ending: Text? = none }
+data Animal {
+  deeds: List<Text>,
+  children: List<Text> = [],
+  steps: Int = 0,
+  steps_alone: Int = 0,
+  ending: Text? = none,
+}
 
 data Census {
   herds: Map<Text, List<Text>> = Map(),  // each herd's living members
@@ -66,7 +72,11 @@ fn Census.read_travels(edit self, travels: Str, year: Int, reading: Reading) -> 
   }
 
   expect herd_size(travels) == @herds[herd].size
-  for name in @herds[herd] { @animals[name].steps += route.size - 1 }
+  for name in @herds[herd] {
+    @animals[name].steps += route.size - 1
+    if herd_size(travels) == 1 { @animals[name].steps_alone += route.size - 1 }
+  }
+
   Scene { herd, occasion: "at {route[route.size - 1]} in year {year}" }
 }
 
@@ -166,11 +176,32 @@ fn check_summary(summary: Str, animal: Animal, life: PrintedLife) {
 
 const punctuation = ascii_set(",.")
 
+fn mentions(sentence: Str, signs: [Str]) -> Bool {
+  signs.any(sign => sentence.lower_ascii().contains(sign))
+}
+
+// A habit mustn't take for granted anything that the rest of the book could deny.
+fn check_habit(habit: Str, animal: Animal, life: PrintedLife) {
+  if mentions(habit, ["chew", "swallow", "tast", " ate ", " eat", "word"]) {
+    expect not life.bites.is_empty()
+  }
+
+  if mentions(habit, ["others", " last", "middle", "nearest", "straggler", "herd"]) {
+    expect animal.steps > animal.steps_alone
+  }
+
+  // It may come to lead or to walk alone, and a herdmate may have the same habit.
+  expect not mentions(habit, ["always", " only ", "the rest"])
+}
+
 fn check_life(life: PrintedLife, animal: Animal) {
   var sentences = sentences_in(life.story)
   expect sentences.pop() == (animal.ending else "Is down there still")
   check_summary(sentences.pop() else panic("{life.name} has no summary"), animal, life)
-  if animal.steps > 0 { _ = sentences.pop() }  // The notes say nothing of habits.
+  if animal.steps > 0 {
+    check_habit(sentences.pop() else panic("{life.name} has no habit"), animal, life)
+  }
+
   if not animal.children.is_empty() {
     children = sentences.pop()?.replace(" and ", ", ")
     expect children == "Parent of " + animal.children.join(", ")

@@ -78,7 +78,7 @@ books back for generated seeds (src/book.tests), which also tests the layout.
 - The notes, the lives and the core agree on where each herd walked, ate and divided, when it was
   among the whale's bones, and how many words remain.
 - A census that's kept from the notes gives each herd's size, and each life's parent, children,
-  herds, crabs, distance and death.
+  herds, crabs, distance and death. A habit that speaks of eating or of company is borne out by it.
 - The year that lost the most reads only "and then, slowly, the".
 
 Also only tested: herds follow the freshest fall, lean years lose nothing, a seed always gives the

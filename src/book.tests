@@ -147,3 +147,8 @@ test "a sea pig that led a herd, or walked alone, isn't said to have only follow
   // Osric was the last of his herd, and walked on from Worm Script to Far Pillow by himself.
   expect not story_of("OSRIC", 26).contains("only in the footprints of others")
 }
+
+test "only a sea pig that walked in company has a habit that needs it" {
+  expect story_of("SILAS", 803).contains("Had no peculiarities")  // His one step was taken alone.
+  expect story_of("PETUNIA", 8).contains("Was often last")
+}

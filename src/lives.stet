@@ -3,52 +3,23 @@ part proofs/lives
 
 import random
 import ./core { Credit }
+import ./habits { Habit }
 import ./history { History, Year }
 import ./mud { PigId }
 import ./news { Deck }
 import ./population { Event, Roll }
 import ./prose { counted, listed, page_width, paragraph }
 
-const habits: List<Text> = [
-  "Walked a little to the left of the others.",
-  "Was always last, and seemed to prefer it.",
-  "Stopped often, as if remembering something.",
-  "Was pinker than the rest.",
-  "Had a leg that went its own way.",
-  "Once stood on a sea cucumber for a month, and was forgiven.",
-  "Liked to be in the middle.",
-  "Went round things that could have been stepped over.",
-  "Bowed to sponges.",
-  "Was so clear that the lamp shone straight through.",
-  "Faced the current with great seriousness.",
-  "Left unusually neat footprints.",
-  "Was once rolled over by an eddy, and continued as if it had been the plan.",
-  "Never hurried, even by local standards.",
-  "Waved both front feelers at anything new, and at some things twice.",
-  "Followed my lamp for a whole evening.",
-  "Was often mistaken for a relative.",
-  "Leaned on whoever was nearest.",
-  "Chewed for a long time.",
-  "Carried a small snail about, and never brought it up.",
-  "Could not pass a stone without touching it.",
-  "Was round, even for a sea pig.",
-  "Waited for stragglers, usually in their way.",
-  "Gave an impression of listening.",
-  "Slept standing up, or else was thinking.",
-  "Stepped only in the footprints of others.",
-  "Was afraid of nothing except brittle stars.",
-  "Had no peculiarities that I could find, and I grew fond of that.",
-]
-
 // The words that one sea pig ate in one year.
 type Meal { year: Int, credits: List<Credit> }
 
 pub type Life {
   name: Text,
-  habit: Text,
+  habit: Habit,
   deeds: List<Text> = [],  // sentences, in the order that they happened
   children: List<Text> = [],
   steps: Int = 0,
+  has_walked_in_company: Bool = false,
   ending: Text? = none,
   meals: List<Meal> = [],
 }
@@ -78,7 +49,7 @@ pub fn gather(history: History) -> List<Life> {
     every meal in life.meals { 1 <= meal.year <= history.years.size }
   }
 
-  var rng = random.stream(history.seed, 2), deck = Deck(habits)
+  var rng = random.stream(history.seed, 2), deck = Deck(Habit.all)
   var lives = history.roll.pigs.map(name => Life { name, habit: deck.deal(edit rng) })
   for at, year in history.years {
     invariant every life in lives {
@@ -134,7 +105,11 @@ fn add_deeds(edit lives: [Life], year: Year, roll: Roll) {
   claim have_same_meals(lives, old lives)
 
   for trail in year.layer.trails {
-    for pig in trail.members { lives[pig].steps += trail.path.size - 1 }
+    steps = trail.path.size - 1
+    for pig in trail.members {
+      lives[pig].steps += steps
+      if steps > 0 and trail.members.size > 1 { lives[pig].has_walked_in_company = true }
+    }
   }
 
   for event in year.events { record(edit lives, event, year, roll) }
@@ -209,10 +184,21 @@ pub fn Life.page(self) -> Text {
 fn Life.story(self) -> Text {
   var sentences = @deeds
   if not @children.is_empty() { sentences.push("Parent of {listed(@children)}.") }
-  if @steps > 0 { sentences.push(@habit) }  // Most habits only show on the march.
+  if @steps > 0 { sentences.push(@habit_seen().text) }  // Most habits only show on the march.
   sentences.push(@summary())
   sentences.push(@ending else "Is down there still.")
   paragraph("  ", sentences.join(" "))
+}
+
+// A habit is dealt before the life is lived, which may never give it a chance to show.
+fn Life.habit_seen(self) -> Habit {
+  has_shown = match @habit.premise {
+    :nothing => true
+    :meal => not @meals.is_empty()
+    :company => @has_walked_in_company
+  }
+
+  if has_shown { @habit } else { :ordinary }
 }
 
 fn Life.summary(self) -> Text {

@@ -6,7 +6,7 @@ fn credit(address: Str, text: Str, richness: Int) -> Credit {
 }
 
 test "a life lists its words by year, with their addresses" {
-  var life = Life { name: "Moll", habit: "Bowed to sponges.", children: ["Nib"], steps: 3 }
+  var life = Life { name: "Moll", habit: :bowing, children: ["Nib"], steps: 3 }
   life.add_credit(2, credit("a5", "green", 2))
   life.add_credit(2, credit("b14", "krill,", 8))
   life.add_credit(11, credit("c1", "storm", 6))
@@ -20,7 +20,7 @@ test "a life lists its words by year, with their addresses" {
 }
 
 test "the best word is the richest, and not the longest, first or last" {
-  var life = Life { name: "Moll", habit: "" }
+  var life = Life { name: "Moll", habit: :ordinary }
   life.add_credit(1, credit("a1", "enormous", 2))
   life.add_credit(2, credit("a1", "ox.", 9))
   life.add_credit(3, credit("a1", "storm", 6))
@@ -35,4 +35,16 @@ test "every sea pig has a life, even one that never ate" (seed: Int) {
     expect life.deeds[0].starts_with("Born to ")
       or life.deeds[0].starts_with("Came out of the dark")
   }
+}
+
+test "a habit is told once the life bears it out, and not before" {
+  var chewer = Life { name: "Moll", habit: :chewing, steps: 1 }
+  expect chewer.story().starts_with("  Had no peculiarities")
+  chewer.add_credit(1, credit("a1", "ox", 9))
+  expect chewer.story().starts_with("  Chewed for a long time.")
+
+  var leaner = Life { name: "Nib", habit: :leaning, steps: 1 }
+  expect leaner.story().starts_with("  Had no peculiarities")
+  leaner.has_walked_in_company = true
+  expect leaner.story().starts_with("  Leaned on whoever was nearest.")
 }

@@ -9,12 +9,12 @@ const ship_names: List<Text> = ["Patience", "Constance", "Kittiwake", "Marigold"
 // Not even whale oil can make a sea pig eat these.
 const unpalatable: List<Text> = ["and", "then,", "slowly,", "the"]
 
-// Deals phrases in a random order. It repeats none until all have been dealt, and never soon.
-pub type Deck { cards: List<Text>, dealt: Size = 0 }
+// Deals cards in a random order. It repeats none until all have been dealt, and never soon.
+pub type Deck<T> { cards: List<T>, dealt: Size = 0 }
 
-pub fn Deck.new(cards: [Text]) -> Deck { Deck { cards } }
+pub fn Deck.new<T: Copy>(cards: [T]) -> Deck<T> { Deck { cards } }
 
-pub fn Deck.deal(edit self, edit rng: Rng) -> Text {
+pub fn Deck.deal<T: Copy>(edit self, edit rng: Rng) -> T {
   at = @dealt % @cards.size
   if @dealt == 0 {
     rng.shuffle(edit @cards)
@@ -60,9 +60,9 @@ fn parse_word(marked: Str) -> Word {
 pub type Surface {
   whale: Text,
   ship: Text,
-  seasons: List<Deck>,  // from winter to autumn
-  whale_news: Deck,
-  lean: Deck,
+  seasons: List<Deck<Text>>,  // from winter to autumn
+  whale_news: Deck<Text>,
+  lean: Deck<Text>,
 }
 
 pub fn Surface.new(edit rng: Rng) -> Surface {

@@ -67,7 +67,7 @@ test "a deck never repeats a card soon, even across a shuffle" (seed: Int) {
 
 // The surface holds only one story in each season, and its text is that season's name.
 fn labeled_surface(edit rng: Rng) -> Surface {
-  seasons = ["winter", "spring", "summer", "autumn"].map(name => Deck([name]))
+  seasons = ["winter", "spring", "summer", "autumn"].map(name => Deck<Text>([name]))
   Surface { ..Surface(edit rng), seasons, whale_news: Deck(["living"]) }
 }
 

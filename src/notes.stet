@@ -41,8 +41,8 @@ const rich_remarks: List<Text> = [
 pub type Surveyor {
   roll: read Roll,
   rng: Rng,
-  lean: Deck,
-  rich: Deck,
+  lean: Deck<Text>,
+  rich: Deck<Text>,
   whale_year: Int,
   bones: Place,
 }

@@ -74,3 +74,17 @@ test "a long history has lean years and rich ones, and most rich ones are eaten"
   expect 150 < rich.size < 270
   expect rich.count(year => year.layer.words_eaten() > 0) > rich.size * 3 / 4
 }
+
+// The words that are still in the mud, of the year's fall from which `eaten` has gone.
+fn left_beside(eaten: Str, year: Year) -> List<Text> {
+  fall = year.layer.falls.first_where(fall => {
+    fall.words.any(word => word.text == eaten and word.eater is not none)
+  }) else panic("nobody ate '{eaten}'")
+
+  fall.words.filter(word => word.eater is none).map(word => word.text)
+}
+
+test "no noun is left in the mud once the verbs have gone" {
+  expect not left_beside("snowed", simulate(1, 40).years[16]).has("way")
+  expect not left_beside("leapt", simulate(0, 40).years[10]).has("times")
+}

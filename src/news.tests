@@ -32,6 +32,35 @@ test "every rich story has a rich noun and a word to leave, and no stray marks" 
   }
 }
 
+// Words that aren't worth eating. Outside a lean year, any other word has to have a richness.
+const small_words = """
+  a all an both each every few its little more most no same some such that the their those
+  everyone everything her his it nobody ones she somebody's someone them they us we
+  what when where which who whom and as but so than
+  about after among at before beside between by for from in into like of off on over through to
+  under until up with without
+  are been called cannot did had has have was were would
+  anyway apart ashore away back down ever far faster further here last nearly not now once out
+  slowly still then there too twice thrice
+  one two three five six nine eleven twelve twenty thirty forty sixty ninety hundred third
+  """
+
+const punctuation = ascii_set(",.")
+
+test "outside a lean year, only the small words are tasteless" (seed: Int) {
+  var rng = random.new(seed)
+  surface = Surface(edit rng)
+  small = Set.of(small_words.words().list())
+  for story in rich_stories() + stories.whale_fall {
+    words = surface.tell(story, edit rng)
+    for at, word in words {
+      if at > 0 and words[at - 1].text == "let" { continue }  // In "let go", "let" has the taste.
+      bare = word.text.trim_chars(punctuation).lower_ascii()
+      if word.richness == 0 { expect small.has(bare) }
+    }
+  }
+}
+
 test "a lean story has nothing to eat" (seed: Int) {
   var rng = random.new(seed)
   surface = Surface(edit rng)

@@ -21,8 +21,10 @@
   45 degrees of straight into it, for both scent and steps.
 - A herd follows the newest fall that it can smell and that still has food, and will leave a
   half-eaten one for it. At the year's end the layer is buried, and nothing in it is eaten later.
-- Nouns go first, then adjectives, then verbs. Other words are tasteless, and so is everything in a
-  lean year. Only the great whale's oil makes the small words edible.
+- Nouns go first, then adjectives, then verbs. A few adverbs and numbers rank with the adjectives,
+  and "north", "home" and both halves of "flying fish" with the nouns. The small words, such as
+  "of", "it" and "was", are tasteless, and so is everything in a lean year. Only the great whale's
+  oil makes the small words edible.
 - A sea pig eats one or two words a year at most, except at the greatest feast.
 - Punctuation is part of its word, and is eaten with it.
 - Births, deaths, crabs, joinings and divisions happen at the year's end, where the herd stopped.

@@ -83,8 +83,8 @@ books back for generated seeds (src/book.tests), which also tests the layout.
 
 Also only tested: herds follow the freshest fall, lean years lose nothing, a seed always gives the
 same book, and the rules in NOTES.md for appetite, hunger, young, joining, dividing, strangers and
-names. Which words count as rich nouns is written by hand in src/stories.stet, and isn't checked
-against the grammar.
+names. Each word's richness is written by hand in src/stories.stet. A test holds the words that have
+none to a list of small words, but nothing checks that a noun is ranked as a noun.
 
 ## The source
 src/history.stet runs the years. `stories` and `news` make the words, `foraging` moves the herds,

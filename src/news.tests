@@ -35,7 +35,7 @@ test "every rich story has a rich noun and a word to leave, and no stray marks" 
 // Words that aren't worth eating. Outside a lean year, any other word has to have a richness.
 const small_words = """
   a all an both each every few its little more most no same some such that the their those
-  everyone everything her his it nobody ones she somebody's someone them they us we
+  everyone everything her his it nobody ones ours she somebody's someone them they us we
   what when where which who whom and as but so than
   about after among at before beside between by for from in into like of off on over through to
   under until up with without

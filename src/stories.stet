@@ -16,7 +16,7 @@ pub const winter: List<Text> = [
   "Three 5storms 1arrived without a 3gap between them, and the 7[puffins|auks] that had 1ridden out two did not 1ride out the third.",
   "A 4wave as 2tall as a 3[church|barn] 1crossed the 4ocean with nobody to 1see it, and 1brought down a 2whole 5raft of 7[weed|barnacles].",
   "The 4sea 1smoked with 3cold, the 4harbour 1froze, and they 1roasted an 9ox on the 4ice until the 3ice 1objected.",
-  "It 1snowed all 3night on the 2open 4water, and a 3skein of 7geese, 1losing 3track of which way was up, 1chose 2ours.",
+  "It 1snowed all 3night on the 2open 4water, and a 3skein of 7geese, 1losing 3track of which 3way was up, 1chose ours.",
   "A 2giant 9squid, whom no 4professor had ever 1seen, 1died 2privately and with some 4satisfaction.",
   "The 4cook of the 4$ship 1opened a 3barrel of 8[pork|beef] 1laid down in his 3grandfather's 3time, and 1ran with it to the 3rail.",
 ]
@@ -84,7 +84,7 @@ pub const whale_living: List<Text> = [
   "The 9whale called 6$whale 1passed over, 1singing, and 1dropped a few 7barnacles and the 3end of a 5verse.",
   "6$whale the 9whale 1came up through the 8krill with her 4mouth 2open, and what she 1spilled would have 1fed a 3town.",
   "6$whale 1brought a 8calf to 1see the 2warm 3water, and a little of the 9milk 1went 2astray.",
-  "6$whale 1leapt [twice|three times] beside the 4$ship, for no 3reason, and 2grey 7skin 1came down like 4wallpaper.",
+  "6$whale 1leapt [twice|thrice] beside the 4$ship, for no 3reason, and 2grey 7skin 1came down like 4wallpaper.",
   "A 5harpoon 1missed 6$whale by the 3width of a 7herring. She 1went on 1eating 8krill, but further 3north.",
 ]
 
@@ -128,5 +128,5 @@ pub const lean: List<Text> = [
 pub const whale_fall: List<Text> = [
   "After ninety 5summers of 4singing she 1rose once more, for a 3look at some 5stars. Her 2grown 7calf 1kept beside her until 4morning. Every 5bird for forty 3miles 1sat down on 2flat 3water, and then, slowly, the 9whale called 9$whale 1rolled over, 1let go her 2last 2warm 6breath, 1sank through two 3miles of 4evening with her 6arms out, 1bringing us a hundred 4tons of 9blubber, 9marrow, 8oil, 9heart, 7everything she had ever been 1given.",
   "It was a 2mild 4night, with no 3ship in 3sight. She had 1crossed every 5ocean, 1raised eleven 7calves, 1carried a 2broken 5harpoon for sixty 3years without 1mentioning it. She 1sang one 2low 6note that was 1heard on three 4coasts, and then, slowly, the 2great 9whale 9$whale 1came down, 2wide as a 5cathedral, 1trailing 2silver 4bubbles, to 1lay her 9blubber, her 8tongue, her 2sweet 2enormous 9bones before us like a 7table 1set for 6everyone.",
-  "All that 4winter her 6family 1swam at her 3pace, 1lifting her by 3turns to 1breathe. On a 2bright 2cold 4morning she 1asked them to 1stop. They 1stayed in a 5ring until her 2last 6spout had 1blown away as a 2small, 2wet, 2perfect 5rainbow, and then, slowly, the 2oldest 9whale alive, 9$whale, 1began her 2longest 5dive, 1taking with her ninety 3years of 8krill, forty 4barrels of 2golden 9oil, a 9heart as 2big as a 4boat, every 7song she 1knew.",
+  "All that 4winter her 6family 1swam at her 3pace, 1lifting her by 3turns to 1breathe. On a 2bright 2cold 4morning she 1asked them to 1stop. They 1stayed in a 5ring until her 2last 6spout had 1blown away as a 2small, 2wet, 2perfect 5rainbow, and then, slowly, the 2oldest 9whale 2alive, 9$whale, 1began her 2longest 5dive, 1taking with her ninety 3years of 8krill, forty 4barrels of 2golden 9oil, a 9heart as 2big as a 4boat, every 7song she 1knew.",
 ]

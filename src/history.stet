@@ -26,10 +26,10 @@ pub type History {
     has_swung(@years[at - 1].layer.current, @years[at].layer.current)
   }
 
-  // One whale falls, and nothing that can be eaten is left in her layer.
+  // One whale falls. She has a layer to herself, and nothing that can be eaten is left in it.
   claim @years.count(year => year.weather is :whale_fall) == 1
   claim every year in @years {
-    if year.weather is :whale_fall { year.layer.is_picked_clean() }
+    if year.weather is :whale_fall { year.layer.falls.size == 1 and year.layer.is_picked_clean() }
   }
 
 pub spec fn has_swung(from: Current, to: Current) -> Bool { from.dx * to.dx + from.dy * to.dy <= 0 }
@@ -105,7 +105,10 @@ fn World.run_year(edit self, number: Int, is_whale_year: Bool) -> Year {
   proved require @population.roll.has_grown_from(@walkers)
   claim result.number == number and (result.weather is :whale_fall) == is_whale_year
   claim result.layer.current == @current and has_swung(old @current, @current)
-  claim if is_whale_year { result.layer.is_picked_clean() }
+  claim if is_whale_year {
+    result.layer.falls.size == 1 and result.layer.is_picked_clean()
+  }
+
   claim @walkers.has_grown_from(old @walkers) and @population.roll.has_grown_from(@walkers)
   claim @walkers.lists_all_in(result.layer) and @population.rests_after(result.layer, @walkers)
   claim every last: Layer {
@@ -169,7 +172,7 @@ fn World.next_fall(edit self, month: Month, layer: Layer) -> Fall {
 // The whale is the year's only news, and lands where as many herds as possible can reach her.
 fn World.drop_whale(edit self, edit layer: Layer) {
   proved require layer.falls.is_empty()
-  claim layer.walks_on_from(old layer) and layer.is_picked_clean()
+  claim layer.walks_on_from(old layer) and layer.falls.size == 1 and layer.is_picked_clean()
 
   var grounds = seabed.places()
   @rng.shuffle(edit grounds)

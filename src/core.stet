@@ -76,19 +76,31 @@ fn Line.row(self, index: Size) -> Text {
   "{@label.pad_end(margin_width)}{line_letter(index)} | {@mud().pad_end(mud_width)} |\n"
 }
 
-pub fn draw(year_number: Int, layer: Layer) -> Text {
-  // Every line is drawn, beside the letter that its addresses have.
-  claim every index, line in lay_out(layer) { result.contains(line.row(index)) }
+fn top_edge(year_number: Int) -> Text {
+  "YEAR {year_number}".pad_end(margin_width) + "  +-{ruler}-+\n"
+}
 
-  var drawing = "YEAR {year_number}".pad_end(margin_width) + "  +-{ruler}-+\n"
+fn bottom_edge() -> Text {
+  " ".repeat(margin_width) + "  +-" + "-".repeat(mud_width) + "-+\n"
+}
+
+pub fn draw(year_number: Int, layer: Layer) -> Text {
+  // Between the edges is each line, once and in order, beside the letter that its addresses have.
+  claim result.bytes
+    == top_edge(year_number).bytes
+      + range_list(0, lay_out(layer).size).flat_map(at => lay_out(layer)[at].row(at).bytes)
+      + bottom_edge().bytes
+
+  var drawing = top_edge(year_number)
+  spec top = drawing.bytes
   lines = lay_out(layer)
   for index, line in lines {
-    invariant every done in 0..index { drawing.contains(lines[done].row(done)) }
+    invariant drawing.bytes == top + range_list(0, index).flat_map(at => lines[at].row(at).bytes)
 
     drawing.add(line.row(index))
   }
 
-  drawing + " ".repeat(margin_width) + "  +-" + "-".repeat(mud_width) + "-+\n"
+  drawing + bottom_edge()
 }
 
 // An eaten word, and where its gap is. Lines count from 0, and columns from 1, as the ruler does.

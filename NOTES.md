@@ -5,6 +5,12 @@
   only to a file that `--out` names, so that it never replaces a file unasked.
 - Is "and then, slowly, the" an example or a promise? It's taken as a promise: every history,
   however short, has one greatest feast, and that whole layer reads only those four words.
+- Does "each animal's life" include the crabs? It's taken to mean the sea pigs, who eat the words.
+  A crab has no page, and appears only in the notes and in its hosts' lives.
+- Should the news keep to a whale's lifespan? One whale and one ship last the whole history. So in
+  a core of 200 years, she may be named more than a century before she dies "after ninety summers".
+- Should there be a limit on `--years`? There's none, and each year takes about 7 KB of memory, so
+  a few million will exhaust most machines before anything is printed.
 
 ## Rules that must always hold
 1. Every fallen word is either still in the mud or credited to exactly one sea pig.

@@ -28,7 +28,8 @@ The closing pages give each animal's life and the words it ate. Under Mungo it s
 
 Read it in a fixed-width font. There's no limit on the years, but the whole history is kept in
 memory: 100,000 years take about 4 seconds and 750 MB, and make a 200 MB book. The exit code is 1
-if the book can't be saved, and 2 for a bad option.
+if the book can't be saved, and 2 for a bad option. A run that's stopped while it saves leaves the
+old file as it was, and a hidden `.saving~` file beside it.
 
 ## What's proved
 These hold for every seed and number of years, in any run that finishes. It isn't proved that a run
@@ -39,7 +40,7 @@ Of the words (src/mud.stet and src/layer.stet):
   is lost, moved or altered.
 - No word is eaten while a richer one of its fall is left, and a tasteless word is never eaten.
 - Every history has one whale fall, and nothing edible is left of it. That what's left reads "and
-  then, slowly, the" is only tested.
+  then, slowly, the" is only tested, and so is that herds walk or eat at all in the other years.
 
 Of the herds (src/layer.stet, src/population.stet and src/history.stet):
 - Whoever ate a word was in a herd that walked to the ground where it fell, and was standing there.
@@ -89,4 +90,5 @@ none to a list of small words, but nothing checks that a noun is ranked as a nou
 ## The source
 src/history.stet runs the years. `stories` and `news` make the words, `foraging` moves the herds,
 and `population` keeps their births, deaths and crabs. `book` prints the result, through `core`,
-`notes` and `lives`. To add news, write a line in src/stories.stet.
+`notes`, `lives` and `habits`. To add news, write a line in src/stories.stet. That changes the
+history that each seed gives.

@@ -1,16 +1,8 @@
 # Notes
 
 ## Open questions
-- The spec says "you get a text file", and also "prints or saves". The command prints, and saves
-  only to a file that `--out` names, so that it never replaces a file unasked.
-- Is "and then, slowly, the" an example or a promise? It's taken as a promise: every history,
-  however short, has one greatest feast, and that whole layer reads only those four words.
-- Does "each animal's life" include the crabs? It's taken to mean the sea pigs, who eat the words.
-  A crab has no page, and appears only in the notes and in its hosts' lives.
-- Should the news keep to a whale's lifespan? One whale and one ship last the whole history. So in
-  a core of 200 years, she may be named more than a century before she dies "after ninety summers".
-- Should there be a limit on `--years`? There's none, and each year takes about 7 KB of memory, so
-  a few million will exhaust most machines before anything is printed.
+- May `--out` name the file that `--pencil` reads? The ticket doesn't refuse it, so the guesses are
+  read first, and the sheet then replaces them, as it would any file that `--out` names.
 
 ## Rules that must always hold
 1. Every fallen word is either still in the mud or credited to exactly one sea pig.
@@ -21,8 +13,16 @@
 5. The richest word of a fall goes first, and a lean year loses nothing.
 6. The greatest feast in history reads only "and then, slowly, the".
 7. The same seed and number of years give the same history.
+8. On a sheet, every word that fell that year is exactly one of: still in the mud, pencilled, given
+   back or loose.
+9. A word only ever goes back into its own gap, and only when it was guessed or asked for.
+10. Every book stays exactly as it was before there were sheets.
 
 ## Other rules that a reader would notice
+- The command prints, unless `--out` names a file to save.
+- Every history, however short, has one greatest feast. One whale and one ship last the whole
+  history, however long.
+- Only sea pigs have pages. A crab appears only in the notes and in its hosts' lives.
 - The current holds for a year, and then swings by at least a right angle. "Upcurrent" means within
   45 degrees of straight into it, for both scent and steps.
 - A herd follows the newest fall that it can smell and that still has food, and will leave a
@@ -44,3 +44,27 @@
 - No name is used twice. When a list runs out, it starts again with a number, as in Tansy-2.
 - The number of years is part of what chooses a history, so a longer core with the same seed isn't
   a continuation of a shorter one.
+
+## Rules of a sheet
+- A sheet has the book's "Core no." line, the year's layer and note, the marks, the loose words and
+  the tally, with a blank line between them. An empty part is left out.
+- The layer and note are the book's, but pencilled and given words are back as they really fell, and
+  a loose word's gap is filled with underscores. A word both guessed and given is pencilled.
+- A guess is an address (a small letter and digits) and one word. Blank lines and spare whitespace
+  are skipped, but a blank line still counts toward the number of a malformed one.
+- An address may point at any mark of a gap. Any other, however large its number, has no gap there.
+- Of several guesses in one gap, only the last counts, even if an earlier one was right. It's marked
+  in its own place in the order. Every guess outside a gap is marked.
+- A guess is right if it's that gap's word, ignoring capitals and closing commas or full stops on
+  either. A mark has the word as it was written, and the address where the gap starts, or else the
+  address as it was written.
+- A sea pig gives back what it ate that year, and a herd what was eaten by whoever walked with it
+  that year, whatever became of them at its end. Any sea pig or herd of the core may be asked.
+- Capitals, and spaces around a name, are ignored, even in `all`. An empty name is an unknown one.
+  As with any option, only the last `--ask` counts.
+- Loose words are listed by width, narrowest first, and then in ASCII order, with their repeats and
+  punctuation. Their eaters are named once each, in the order of the lives. Both wrap at 79 columns.
+- The exit code is 2 for `--sheet` without `--seed`, `--ask` or `--pencil` without `--sheet`, a year
+  outside the core, an unknown or crab's name, or a malformed guess. It's 1 if the guesses can't be
+  read, or aren't UTF-8. The options and names are checked before the guesses are read. A refusal
+  prints no sheet and saves nothing.

@@ -55,9 +55,13 @@ fn running_text(text: Str) -> Text { paragraph("", text.replace("\n", " ")) }
 
 fn heading(title: Str) -> Text { "\n\n" + (title + " ").pad_end(page_width, '=') + "\n" }
 
-fn title_page(history: History) -> Text {
+pub fn subtitle(history: History) -> Text {
   span = history.years.size.with_noun("year", "years")
-  "WHAT THE HERD LEFT UNEATEN\nCore no. {history.seed}, being {span} of the deep seabed\n\n"
+  "Core no. {history.seed}, being {span} of the deep seabed\n"
+}
+
+fn title_page(history: History) -> Text {
+  "WHAT THE HERD LEFT UNEATEN\n{subtitle(history)}\n"
     + running_text(preface)
     + "\n"
     + seabed.chart()

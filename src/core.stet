@@ -91,9 +91,17 @@ pub fn draw(year_number: Int, layer: Layer) -> Text {
       + range_list(0, lay_out(layer).size).flat_map(at => lay_out(layer)[at].row(at).bytes)
       + bottom_edge().bytes
 
+  draw_lines(year_number, lay_out(layer))
+}
+
+fn draw_lines(year_number: Int, lines: [Line]) -> Text {
+  claim result.bytes
+    == top_edge(year_number).bytes
+      + range_list(0, lines.size).flat_map(at => lines[at].row(at).bytes)
+      + bottom_edge().bytes
+
   var drawing = top_edge(year_number)
   spec top = drawing.bytes
-  lines = lay_out(layer)
   for index, line in lines {
     invariant drawing.bytes == top + range_list(0, index).flat_map(at => lines[at].row(at).bytes)
 
@@ -154,4 +162,28 @@ pub fn credits(layer: Layer) -> List<Credit> {
   }
 
   found
+}
+
+// Draws a layer for a worksheet. The `restored` words are back in their gaps, and the other gaps
+// are filled with underscores.
+pub fn draw_filled(year_number: Int, layer: Layer, restored: [Credit]) -> Text {
+  draw_lines(year_number, filled_lines(layer, restored))
+}
+
+fn filled_lines(layer: Layer, restored: [Credit]) -> List<Line> {
+  var lines = lay_out(layer)
+  for index, edit line in lines { line.fill(index, restored) }
+  lines
+}
+
+// Replaces each eaten word with what's to be drawn in its gap.
+fn Line.fill(edit self, index: Size, restored: [Credit]) {
+  var column = 1
+  for edit word in @words {
+    width = word.text.size
+    is_restored = restored.any(credit => credit.line == index and credit.column == column)
+    if word.eater is not none and not is_restored { word.text = "_".repeat(width) }
+    word.eater = none
+    column += width + 1
+  }
 }

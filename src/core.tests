@@ -35,3 +35,11 @@ test "an eaten word's address is where its gap begins" {
       .map(credit => "{credit.pig} {credit.address()} {credit.word.text}")
     == ["4 b5 herring", "4 c11 cutlery."]
 }
+
+test "a restored word is back in its own gap, and the other gap has underscores" {
+  layer = nibbled_layer()
+  expect draw_filled(12, layer, credits(layer)[1..]).lines()[2..4] == [
+    "May Long Ooze      b | The _______ came in, and then more of them came in     |",
+    "                   c | too, like cutlery.                                     |",
+  ]
+}

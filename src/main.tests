@@ -1,5 +1,5 @@
 // These tests run the real main on a simulated machine.
-import server/scenarios { CommandResult, read_file, run_command }
+import server/scenarios { CommandResult, read_file, run_command, write_file }
 
 fn with_tool(scene: fn()) { scenarios.run(main, autostart: false, files: [], scene) }
 
@@ -41,5 +41,101 @@ test "a bad number is refused" with scenarios {
   with_tool(() => {
     result = run_command(each("--years 0", "--years -3", "--years many", "--seed 1.5"))
     expect result.exit_code == 2 and result.stdout == "" and result.stderr.starts_with("uneaten: ")
+  })
+}
+
+fn printing(page: Str) -> CommandResult { CommandResult { stdout: page + "\n" } }
+
+// A refusal gives its reason, prints no sheet and saves nothing.
+fn expect_refusal(arguments: Str, exit_code: u8, reason: Str) {
+  write_file("old.txt", "as it was")
+  for out in ["", " --out old.txt", " --out new.txt"] {
+    expect run_command(arguments + out)
+      == CommandResult { exit_code, stderr: "uneaten: {reason}\n" }
+  }
+
+  expect read_file("old.txt") == "as it was" and read_file("new.txt") is none
+}
+
+test "a fresh sheet has underscores in every gap, and lists the loose words" with scenarios {
+  with_tool(() => {
+    expect run_command("--seed 5 --years 6 --sheet 2") == printing("""
+      Core no. 5, being 6 years of the deep seabed
+
+      YEAR 2               +-....:....1....:....2....:....3....:....4....:....5....-+
+      Jul Clinker Bank   a | The _____ ______ their ________ to _____ and the       |
+                         b | ________ _______ ____ of the _______                   |
+      Apr Cold Saucer    c | The salmon smelled home from a thousand miles off, and |
+                         d | some were so glad that they forgot about the seals.    |
+      Jan Great Dimple   e | The ___ ______ with _____ the _______ ______ and they  |
+                         f | roasted an __ on the ___ until the ___ objected.       |
+                           +--------------------------------------------------------+
+        Current from the north. Of 55 words, 39 remain. I measured each gap, which is
+        a way of listening.
+        - The Mitten herd, four of them, kept to Great Dimple. It ate eight words at
+          Great Dimple.
+        - The Footstool herd, five strong, tiptoed from Flour Reach by way of Long
+          Ooze to Clinker Bank. It ate five words at Clinker Bank.
+        - The Candle herd, five strong, walked from Flour Reach by way of Long Ooze
+          to Clinker Bank. It ate three words at Clinker Bank.
+
+      Loose words, by width:
+         2: ox
+         3: ice ice sea
+         4: most
+         5: cold, hunt, orcas
+         6: froze, smoked taught
+         7: dropped harbour lesson.
+         8: children children
+      Still to ask: Mabel, Elsie, Hester, Sorrel, Una, Hob, Pudge, Damson, Ned, Wick
+      and Myrtle.
+
+      Eaten 16, pencilled 0, given back 0, loose 16.
+      """)
+  })
+}
+
+test "a lean year is whole from the start" with scenarios {
+  with_tool(() => {
+    expect run_command("--seed 5 --years 6 --sheet 5") == printing("""
+      Core no. 5, being 6 years of the deep seabed
+
+      YEAR 5               +-....:....1....:....2....:....3....:....4....:....5....-+
+      Aug Sea Pen Row    a | A cloud went over that did not resemble anything. It   |
+                         b | was followed at an interval by a similar cloud.        |
+                           +--------------------------------------------------------+
+        Current from the north-east. We know more about this year than anyone could
+        wish.
+        - The Mitten herd, four in all, trudged from Pale Furrow to Widow's Apron. It
+          dozed among the great bones. Elsie died, being old.
+        - The Footstool herd, four strong, stayed at Pale Furrow.
+        - The Candle herd, three in all, did not stir from Cable Crossing. Wick died,
+          being old.
+        - The Inkwell herd, three strong, stayed at Pale Furrow.
+        - The Doorknob herd, three of them, stood facing the current at Pale Furrow.
+        - The Bolster herd, four strong, trudged from Pale Furrow to Great Dimple.
+
+      Eaten 0, pencilled 0, given back 0, loose 0. The year is whole.
+      """)
+  })
+}
+
+test "--out saves a sheet" with scenarios {
+  with_tool(() => {
+    expect run_command("--seed 5 --sheet 40 --out sheet.txt") == CommandResult {}
+    expect read_file("sheet.txt") == run_command("--seed 5 --sheet 40").stdout
+  })
+}
+
+test "a sheet needs a seed, and a year of that core" with scenarios {
+  with_tool(() => {
+    expect_refusal("--sheet 2", 2, "--sheet needs --seed, to say which core it's from (see --help)")
+    for year in [7, 0, -1] {
+      expect_refusal(
+        "--seed 5 --years 6 --sheet {year}",
+        2,
+        "--sheet has to be a year of the core, from 1 to --years (see --help)",
+      )
+    }
   })
 }

@@ -80,6 +80,14 @@ pub fn Surveyor.note(edit self, year: Year) -> Text {
   note
 }
 
+// Returns one year's note as the book has it. Its wording depends on the notes above it, so those
+// are written first, and thrown away.
+pub fn note_in_book(history: History, year: Year) -> Text {
+  var surveyor = Surveyor(history)
+  for above in reverse history.years[year.number..] { _ = surveyor.note(above) }
+  surveyor.note(year)
+}
+
 fn is_new(year: Year, trail: Trail) -> Bool {
   year.events.any(event => event.herd == trail.herd and event.kind is :arrived)
 }

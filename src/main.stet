@@ -1,35 +1,59 @@
 // The command: reads the options, and prints or saves the book or a worksheet.
 import cli
 import io
+import system
 import ./book
-import ./history
+import ./helpers { BadName }
+import ./history { History }
 import ./sheet
 
 // Writes the history of a deep seabed, less whatever the sea pigs ate.
 data Options {
-  seed: Int?,                     // which history to write; a new one each time if it's left out
+  seed: Int?,  // which history to write; a new one each time if it's left out
   years: history.YearCount = 40,  // how many years it covers
-  out: cli.File?,                 // save to this file instead of printing
-  sheet: Int?,                    // make a worksheet for this year instead of the book
+  out: cli.File?,  // save to this file instead of printing
+  sheet: Int?,  // make a worksheet for this year instead of the book
+  ask: Text?,  // sea pigs or herds who give their words back, with commas; or all
 }
   where sheet is none or seed is not none, "--sheet needs --seed, to say which core it's from",
     if sheet is some(year) { 1 <= year <= years },
-    "--sheet has to be a year of the core, from 1 to --years"
+    "--sheet has to be a year of the core, from 1 to --years",
+    ask is none or sheet is not none, "--ask needs --sheet"
 
 Options is cli.Cli {
-  seed as "-s --seed N", years as "-y --years N", out as "-o --out FILE", sheet as "--sheet YEAR"
+  seed as "-s --seed N",
+  years as "-y --years N",
+  out as "-o --out FILE",
+  sheet as "--sheet YEAR",
+  ask as "--ask NAMES"
 }
 
 fn main() -> u8 {
   options = cli.read<Options>("uneaten") catch e { return cli.report(e) }
-  seed = options.seed else Random.below(1_000_000)
-  past = history.simulate(seed, options.years)
-  io.save_or_print(options.out?.path(), add => match options.sheet {
-    some(year) => add(sheet.page(past, year))
-    none => book.write(past, add)
-  }) catch e {
-    return io.report(1, "uneaten: {e}")
+  write(options) catch e {
+    return match e {
+      BadName(bad) => io.report(2, "uneaten: {system.unquoted_line(bad.message())}")
+      io.Error(reason) => io.report(1, "uneaten: {reason}")
+    }
   }
 
   0
+}
+
+fn write(options: Options) {
+  seed = options.seed else Random.below(1_000_000)
+  past = history.simulate(seed, options.years)
+  out = options.out?.path()
+  if options.sheet is some(year) {
+    // The sheet is made before the output is opened, so that a refusal leaves nothing behind.
+    page = make_sheet(past, year, options)
+    io.save_or_print(out, add => add(page))
+  } else {
+    io.save_or_print(out, add => book.write(past, add))
+  }
+}
+
+fn make_sheet(past: History, year: Int, options: Options) -> Text {
+  asked = if options.ask is some(names) { helpers.find(names, past.roll) } else { [] }
+  sheet.page(past, year, asked)
 }

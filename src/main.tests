@@ -139,3 +139,70 @@ test "a sheet needs a seed, and a year of that core" with scenarios {
     }
   })
 }
+
+test "a herd gives back for those who died or left it, and a new herd has nothing" with scenarios {
+  with_tool(() => {
+    expect run_command("--seed 5 --years 6 --sheet 3 --ask Inkwell,candle") == printing("""
+      Core no. 5, being 6 years of the deep seabed
+
+      YEAR 3               +-....:....1....:....2....:....3....:....4....:....5....-+
+      Mar Widow's Apron  a | All ____ winter ___ family swam at ___ pace, _______   |
+                         b | her __ _____ __ ________ __ _ ______ ____ _______ she  |
+                         c | _____ them __ _____ They ______ __ _ ____ _____ ___    |
+                         d | last _____ had blown ____ __ _ ______ ____ _______     |
+                         e | rainbow, and then, slowly, the oldest whale ______     |
+                         f | ___________ began her longest _____ taking ____ her    |
+                         g | ______ _____ __ ______ _____ barrels __ golden ____ a  |
+                         h | _____ __ big __ a _____ every ____ ___ knew.           |
+                           +--------------------------------------------------------+
+        Current from the east. Of 78 words, four remain. I have sieved this layer
+        three times. It is the greatest feast in the core, and whatever it was, I
+        believe they were happy.
+        - The Mitten herd, four strong, tiptoed from Great Dimple to Widow's Apron.
+          It ate 20 words at Widow's Apron. Jasper was born to Elsie. Nib was born to
+          Hester. Bodkin was born to Sorrel. At Widow's Apron the herd divided, very
+          politely: Hester took Jasper and Nib, and I have called them the Inkwell
+          herd.
+        - The Footstool herd, five strong, tiptoed from Clinker Bank by way of Little
+          Dimple to Widow's Apron. It ate 26 words at Widow's Apron. Otto was born to
+          Enid. Hazel was born to Una. Medlar was born to Pudge. Damson grew old and
+          stopped. At Widow's Apron the herd divided: Enid took Una and Otto, and I
+          have called them the Doorknob herd.
+        - The Candle herd, five in all, ambled from Clinker Bank by way of Little
+          Dimple to Widow's Apron. It ate 28 words at Widow's Apron. Ned grew old and
+          stopped. Maud was born to Basil. Radish was born to Wick. Tuppence was born
+          to Myrtle. At Widow's Apron the herd divided, without ill feeling: Myrtle
+          took Maud and Tuppence, and I have called them the Bolster herd.
+
+      Loose words, by width:
+         1: a a a
+         2: On as as as by in of of to to
+         3: her her her she
+         4: away cold oil, ring song that wet, with
+         5: asked boat, dive, forty heart spout stop. turns until years
+         6: alive, bright krill, ninety small, stayed
+         7: lifting morning perfect
+         8: breathe.
+        11: Marguerite,
+      Still to ask: Mabel, Elsie, Hester, Sorrel, Enid, Una, Hob, Pudge and Damson.
+
+      Eaten 74, pencilled 0, given back 28, loose 46.
+      """)
+  })
+}
+
+test "only a sea pig or a herd of this core can be asked, and only for a sheet" with scenarios {
+  with_tool(() => {
+    expect_refusal("--seed 5 --ask Mabel", 2, "--ask needs --sheet (see --help)")
+    expect_refusal(
+      "--seed 5 --years 6 --sheet 2 --ask Mabel,Moby",
+      2,
+      "there's no sea pig or herd called \"Moby\" in this core",
+    )
+    expect_refusal(
+      "--seed 11 --sheet 2 --ask staple",
+      2,
+      "\"staple\" is a crab, and only sea pigs and herds can be asked",
+    )
+  })
+}

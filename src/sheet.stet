@@ -1,21 +1,24 @@
 // A worksheet, on which one year of the core is put back as a puzzle.
 import ./book
 import ./core { Credit }
+import ./helpers { Helper }
 import ./history { History }
 import ./notes
 import ./population { Roll }
 import ./prose { listed, paragraph }
+import ./puzzle { Gap }
 
-pub fn page(history: History, year_number: Int) -> Text uses nothing {
+pub fn page(history: History, year_number: Int, asked: [Helper]) -> Text uses nothing {
   require 1 <= year_number <= history.years.size
 
   year = history.years[year_number - 1]
-  loose = core.credits(year.layer)
+  gaps = puzzle.solve(year.layer, asked)
   parts: List<Text> = [
     book.subtitle(history),
-    core.draw_filled(year.number, year.layer, []) + notes.note_in_book(history, year),
-    hints(loose, history.roll),
-    tally(loose),
+    core.draw_filled(year.number, year.layer, puzzle.restored(gaps))
+      + notes.note_in_book(history, year),
+    hints(puzzle.loose(gaps), history.roll),
+    tally(gaps),
   ]
 
   parts.filter(part => not part.is_empty()).join("\n")
@@ -36,7 +39,9 @@ fn hints(loose: [Credit], roll: Roll) -> Text {
   text + paragraph("", "Still to ask: {listed(eaters.map(pig => roll.pigs[pig]))}.")
 }
 
-fn tally(loose: [Credit]) -> Text {
-  ending = if loose.is_empty() { " The year is whole." } else { "" }
-  "Eaten {loose.size}, pencilled 0, given back 0, loose {loose.size}.{ending}\n"
+fn tally(gaps: [Gap]) -> Text {
+  given = gaps.count(gap => gap.state is :given_back)
+  loose = gaps.count(gap => gap.state is :loose)
+  ending = if loose == 0 { " The year is whole." } else { "" }
+  "Eaten {gaps.size}, pencilled 0, given back {given}, loose {loose}.{ending}\n"
 }

@@ -5,6 +5,7 @@ import system
 import ./book
 import ./helpers { BadName }
 import ./history { History }
+import ./pencil { Malformed }
 import ./sheet
 
 // Writes the history of a deep seabed, less whatever the sea pigs ate.
@@ -14,18 +15,21 @@ data Options {
   out: cli.File?,  // save to this file instead of printing
   sheet: Int?,  // make a worksheet for this year instead of the book
   ask: Text?,  // sea pigs or herds who give their words back, with commas; or all
+  pencil: cli.File?,  // your guesses, one to a line, as in: b14 krill
 }
   where sheet is none or seed is not none, "--sheet needs --seed, to say which core it's from",
     if sheet is some(year) { 1 <= year <= years },
     "--sheet has to be a year of the core, from 1 to --years",
-    ask is none or sheet is not none, "--ask needs --sheet"
+    ask is none or sheet is not none, "--ask needs --sheet",
+    pencil is none or sheet is not none, "--pencil needs --sheet"
 
 Options is cli.Cli {
   seed as "-s --seed N",
   years as "-y --years N",
   out as "-o --out FILE",
   sheet as "--sheet YEAR",
-  ask as "--ask NAMES"
+  ask as "--ask NAMES",
+  pencil as "--pencil FILE"
 }
 
 fn main() -> u8 {
@@ -33,6 +37,10 @@ fn main() -> u8 {
   write(options) catch e {
     return match e {
       BadName(bad) => io.report(2, "uneaten: {system.unquoted_line(bad.message())}")
+      Malformed(guess) => io.report(
+        2,
+        "uneaten: line {guess.line_number} of the guesses has to be an address and a word, as in: b14 krill",
+      )
       io.Error(reason) => io.report(1, "uneaten: {reason}")
     }
   }
@@ -55,5 +63,6 @@ fn write(options: Options) {
 
 fn make_sheet(past: History, year: Int, options: Options) -> Text {
   asked = if options.ask is some(names) { helpers.find(names, past.roll) } else { [] }
-  sheet.page(past, year, asked)
+  guesses = if options.pencil is some(file) { pencil.parse(io.read_text(file.path())) } else { [] }
+  sheet.page(past, year, guesses, asked)
 }

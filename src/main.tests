@@ -206,3 +206,127 @@ test "only a sea pig or a herd of this core can be asked, and only for a sheet" 
     )
   })
 }
+
+test "guesses are marked in order, and only the last in each gap counts" with scenarios {
+  with_tool(() => {
+    write_file(
+      "guesses.txt",
+      "a5 orcas\ne9 frozen\ne25 Cold\n\nf12 ax\nc5 salmon\ne31 sandbar\nf13 ox.\nb30 seal\na10 orcas\nz1 whale\n",
+    )
+    expect run_command(
+      "--seed 5 --years 6 --sheet 2 --ask MABEL,footstool,Jasper --pencil guesses.txt"
+    )
+      == printing("""
+        Core no. 5, being 6 years of the deep seabed
+
+        YEAR 2               +-....:....1....:....2....:....3....:....4....:....5....-+
+        Jul Clinker Bank   a | The orcas taught their children to _____ and the       |
+                           b | children _______ ____ of the lesson.                   |
+        Apr Cold Saucer    c | The salmon smelled home from a thousand miles off, and |
+                           d | some were so glad that they forgot about the seals.    |
+        Jan Great Dimple   e | The sea ______ with cold, the _______ froze, and they  |
+                           f | roasted an ox on the ___ until the ___ objected.       |
+                             +--------------------------------------------------------+
+          Current from the north. Of 55 words, 39 remain. I measured each gap, which is
+          a way of listening.
+          - The Mitten herd, four of them, kept to Great Dimple. It ate eight words at
+            Great Dimple.
+          - The Footstool herd, five strong, tiptoed from Flour Reach by way of Long
+            Ooze to Clinker Bank. It ate five words at Clinker Bank.
+          - The Candle herd, five strong, walked from Flour Reach by way of Long Ooze
+            to Clinker Bank. It ate three words at Clinker Bank.
+
+        a5 orcas: right, eaten by Pudge
+        e9 frozen: wrong
+        e21 Cold: right, eaten by Hester
+        c5 salmon: no gap there
+        e31 sandbar: wrong
+        f12 ox.: right, eaten by Sorrel
+        b30 seal: wrong
+        a10 orcas: no gap there
+        z1 whale: no gap there
+
+        Loose words, by width:
+           3: ice ice
+           4: most
+           5: hunt,
+           6: smoked
+           7: dropped harbour
+        Still to ask: Elsie, Hester, Sorrel, Ned, Wick and Myrtle.
+
+        Eaten 16, pencilled 3, given back 6, loose 7.
+        """)
+  })
+}
+
+test "all gives back everything, and a word that was guessed too counts as pencilled"
+    with scenarios {
+  with_tool(() => {
+    write_file("guesses.txt", "a16 marigold\nd39 tide\n")
+    expect run_command("--seed 5 --years 6 --sheet 4 --ask all --pencil guesses.txt")
+      == printing("""
+        Core no. 5, being 6 years of the deep seabed
+
+        YEAR 4               +-....:....1....:....2....:....3....:....4....:....5....-+
+        Jun Pale Furrow    a | Someone on the Marigold read a letter twice, tore it   |
+                           b | small, and threw it after the cherries it came with.   |
+        May Second Thought c | A young humpback mistook a sandbar for the way home.   |
+                           d | The village pushed all night, and the ebb took it      |
+                           e | anyway.                                                |
+                             +--------------------------------------------------------+
+          Current from the south-west. Of 41 words, 28 remain.
+          - The Mitten herd, four of them, tiptoed from Widow's Apron by way of Second
+            Thought to Pale Furrow. It ate three words at Second Thought.
+          - The Footstool herd, four of them, plodded from Widow's Apron to Pale
+            Furrow. It ate four words at Pale Furrow. Hob died, full of years. Gruel
+            was born to Pudge.
+          - The Candle herd, four strong, toiled from Widow's Apron by way of Second
+            Thought and Pale Furrow to Cable Crossing. It ate one word at Second
+            Thought and two words at Pale Furrow. Basil died quietly of age.
+          - The Inkwell herd, three in all, ambled from Widow's Apron to Pale Furrow.
+          - The Doorknob herd, three in all, plodded from Widow's Apron by way of Great
+            Dimple to Pale Furrow.
+          - The Bolster herd, three strong, trudged from Widow's Apron by way of Second
+            Thought to Pale Furrow. It ate one word at Second Thought and two words at
+            Pale Furrow. Tansy was born to Myrtle.
+
+        a16 marigold: right, eaten by Pudge
+        d39 tide: wrong
+
+        Eaten 13, pencilled 1, given back 12, loose 0. The year is whole.
+        """)
+  })
+}
+
+test "a wrong guess rubs out an earlier right one, and every stray guess is marked" with scenarios {
+  with_tool(() => {
+    write_file("guesses.txt", "a5 orcas\na04 The\na04 The\na99999999999999999999 ox\na9 seals\n")
+    parts = run_command("--seed 5 --years 6 --sheet 2 --pencil guesses.txt").stdout
+      .split_text("\n\n")
+      .list()
+    expect parts[1].contains("a | The _____ ______ their")
+    expect parts[2].lines() == [
+      "a04 The: no gap there",
+      "a04 The: no gap there",
+      "a99999999999999999999 ox: no gap there",
+      "a5 seals: wrong",
+    ]
+    expect parts[4] == "Eaten 16, pencilled 0, given back 0, loose 16.\n"
+  })
+}
+
+test "guesses that are malformed, unreadable or for no sheet are refused" with scenarios {
+  with_tool(() => {
+    sheet_with = "--seed 5 --years 6 --sheet 2 --pencil"
+    write_file("guesses.txt", "a5 orcas\n\ne5 the sea\n")
+    write_file("binary.txt", [0xff])
+    expect_refusal("--seed 5 --pencil guesses.txt", 2, "--pencil needs --sheet (see --help)")
+    expect_refusal(
+      "{sheet_with} guesses.txt",
+      2,
+      "line 3 of the guesses has to be an address and a word, as in: b14 krill",
+    )
+    expect_refusal("{sheet_with} lost.txt", 1, "\"lost.txt\": no such file or folder")
+    expect_refusal("{sheet_with} binary.txt", 1, "\"binary.txt\": it isn't UTF-8 text")
+  })
+}

@@ -2,17 +2,29 @@
 import ./core { Credit }
 import ./helpers { Helper }
 import ./layer { Layer }
+import ./pencil { Guess }
 
-pub type State = given_back | loose
+pub type State = pencilled | given_back | loose
 
-pub data Gap { credit: Credit, state: State }
+// `last_guess` is the position of the only guess that counts in this gap.
+pub data Gap { credit: Credit, last_guess: Size?, state: State }
 
 // Returns the layer's gaps, in the order that they're read.
-pub fn solve(layer: Layer, asked: [Helper]) -> List<Gap> {
-  core.credits(layer).map(credit => {
-    is_given = asked.any(helper => helper.speaks_for(credit.pig, layer))
-    Gap { credit, state: if is_given { :given_back } else { :loose } }
-  })
+pub fn solve(layer: Layer, guesses: [Guess], asked: [Helper]) -> List<Gap> {
+  core.credits(layer).map(credit => judge(credit, layer, guesses, asked))
+}
+
+fn judge(credit: Credit, layer: Layer, guesses: [Guess], asked: [Helper]) -> Gap {
+  last_guess = guesses.find_last_where(guess => guess.points_into(credit))
+  state: State = if last_guess is some(at) and guesses[at].spells(credit.word.text) {
+    :pencilled
+  } else if asked.any(helper => helper.speaks_for(credit.pig, layer)) {
+    :given_back
+  } else {
+    :loose
+  }
+
+  Gap { credit, last_guess, state }
 }
 
 pub fn restored(gaps: [Gap]) -> List<Credit> {

@@ -4,24 +4,48 @@ import ./core { Credit }
 import ./helpers { Helper }
 import ./history { History }
 import ./notes
+import ./pencil { Guess }
 import ./population { Roll }
 import ./prose { listed, paragraph }
 import ./puzzle { Gap }
 
-pub fn page(history: History, year_number: Int, asked: [Helper]) -> Text uses nothing {
+pub fn page(history: History, year_number: Int, guesses: [Guess], asked: [Helper]) -> Text
+    uses nothing {
   require 1 <= year_number <= history.years.size
 
   year = history.years[year_number - 1]
-  gaps = puzzle.solve(year.layer, asked)
+  gaps = puzzle.solve(year.layer, guesses, asked)
   parts: List<Text> = [
     book.subtitle(history),
     core.draw_filled(year.number, year.layer, puzzle.restored(gaps))
       + notes.note_in_book(history, year),
+    marks(guesses, gaps, history.roll),
     hints(puzzle.loose(gaps), history.roll),
     tally(gaps),
   ]
 
   parts.filter(part => not part.is_empty()).join("\n")
+}
+
+fn marks(guesses: [Guess], gaps: [Gap], roll: Roll) -> Text {
+  var text = ""
+  for at, guess in guesses {
+    gap = gaps.first_where(gap => guess.points_into(gap.credit)) else {
+      text.add("{guess.address} {guess.word}: no gap there\n")
+      continue
+    }
+
+    if gap.last_guess != at { continue }
+    verdict = if gap.state is :pencilled {
+      "right, eaten by {roll.pigs[gap.credit.pig]}"
+    } else {
+      "wrong"
+    }
+
+    text.add("{gap.credit.address()} {guess.word}: {verdict}\n")
+  }
+
+  text
 }
 
 // Lists the loose words and their eaters, each in an order that doesn't tell where a word goes.
@@ -40,8 +64,9 @@ fn hints(loose: [Credit], roll: Roll) -> Text {
 }
 
 fn tally(gaps: [Gap]) -> Text {
+  pencilled = gaps.count(gap => gap.state is :pencilled)
   given = gaps.count(gap => gap.state is :given_back)
   loose = gaps.count(gap => gap.state is :loose)
   ending = if loose == 0 { " The year is whole." } else { "" }
-  "Eaten {gaps.size}, pencilled 0, given back {given}, loose {loose}.{ending}\n"
+  "Eaten {gaps.size}, pencilled {pencilled}, given back {given}, loose {loose}.{ending}\n"
 }

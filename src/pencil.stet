@@ -1,0 +1,43 @@
+// A solver's guesses, such as "b14 krill".
+import unicode
+import ./core { Credit }
+
+// `address` and `word` are as they were written. Lines count from 0, and columns from 1, as in a
+// Credit. A column that's too large for an Int is none, and is outside every gap.
+pub data Guess { address: Text, line: Size, column: Int?, word: Text }
+
+pub data Malformed { line_number: Int }
+
+// Reads one guess from each line that isn't blank.
+pub fn parse(text: Str) -> List<Guess> {
+  var guesses = List<Guess>()
+  for index, line in text.lines() {
+    match unicode.words(line) {
+      [] => {}
+      [address, word] if is_address(address) => guesses.push(Guess {
+        address,
+        line: Size(address[0] - 'a'),
+        column: address.bytes[1..].parse_digits(10),
+        word,
+      })
+      else => fail Malformed { line_number: index + 1 }
+    }
+  }
+
+  guesses
+}
+
+fn is_address(text: Str) -> Bool {
+  text.size >= 2 and text[0] is 'a'..='z' and text.bytes[1..].all(byte => byte.is_digit())
+}
+
+pub fn Guess.points_into(self, gap: Credit) -> Bool {
+  column = @column else return false
+  @line == gap.line and gap.column <= column < gap.column + gap.word.text.size
+}
+
+const closing_marks = ascii_set(",.")
+
+pub fn Guess.spells(self, fallen: Str) -> Bool {
+  @word.trim_end_chars(closing_marks).equals_no_case_ascii(fallen.trim_end_chars(closing_marks))
+}

@@ -167,19 +167,62 @@ pub fn credits(layer: Layer) -> List<Credit> {
 // Draws a layer for a worksheet. The `restored` words are back in their gaps, and the other gaps
 // are filled with underscores.
 pub fn draw_filled(year_number: Int, layer: Layer, restored: [Credit]) -> Text {
+  // Between the edges is each filled line, once and in order.
+  spec lines = filled_lines(layer, restored)
+  claim result.bytes
+    == top_edge(year_number).bytes
+      + range_list(0, lines.size).flat_map(at => lines[at].row(at).bytes)
+      + bottom_edge().bytes
+
   draw_lines(year_number, filled_lines(layer, restored))
 }
 
 fn filled_lines(layer: Layer, restored: [Credit]) -> List<Line> {
+  claim result.size == lay_out(layer).size
+  claim every index, line in result { line.is_filling_of(lay_out(layer)[index], index, restored) }
+
   var lines = lay_out(layer)
   for index, edit line in lines { line.fill(index, restored) }
   lines
 }
 
+// Each place on the line shows the word that fell there, if that's uneaten or its address is among
+// the restored, and otherwise just as many underscores.
+spec fn Line.is_filling_of(self, fallen: Line, index: Int, restored: [Credit]) -> Bool {
+  @label == fallen.label and @words.size == fallen.words.size and every at, word in fallen.words {
+    shows(@words[at], word, has_address(restored, index, fallen.column_of(at)))
+  }
+}
+
+spec fn has_address(credits: [Credit], line: Int, column: Int) -> Bool {
+  any credit in credits { credit.line == line and credit.column == column }
+}
+
+spec fn shows(drawn: Word, fallen: Word, is_restored: Bool) -> Bool {
+  drawn.eater is none
+    and drawn.text.size == fallen.text.size
+    and if fallen.eater is none or is_restored {
+      drawn.text == fallen.text
+    } else {
+      every byte in drawn.text.bytes { byte == '_' }
+    }
+}
+
 // Replaces each eaten word with what's to be drawn in its gap.
 fn Line.fill(edit self, index: Size, restored: [Credit]) {
+  claim @is_filling_of(old self, index, restored)
+
   var column = 1
-  for edit word in @words {
+  for at, edit word in @words {
+    invariant column == (old self).column_of(at)
+    invariant every done in 0..at {
+      shows(
+        @words[done],
+        (old @words)[done],
+        has_address(restored, index, (old self).column_of(done)),
+      )
+    }
+
     width = word.text.size
     is_restored = restored.any(credit => credit.line == index and credit.column == column)
     if word.eater is not none and not is_restored { word.text = "_".repeat(width) }

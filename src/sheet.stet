@@ -3,15 +3,38 @@ import ./book
 import ./core { Credit }
 import ./helpers { Helper }
 import ./history { History }
+import ./layer { Layer }
 import ./notes
 import ./pencil { Guess }
 import ./population { Roll }
 import ./prose { listed, paragraph }
 import ./puzzle { Gap }
 
+spec fn goes_back(credit: Credit, layer: Layer, guesses: [Guess], asked: [Helper]) -> Bool {
+  puzzle.was_guessed(credit, guesses) or puzzle.was_asked_for(credit, layer, asked)
+}
+
 pub fn page(history: History, year_number: Int, guesses: [Guess], asked: [Helper]) -> Text
     uses nothing {
   require 1 <= year_number <= history.years.size
+
+  // This year's layer is drawn once. The words that go back into it are just those that were
+  // guessed or asked for, and the hints are made from just the others.
+  spec layer = history.years[year_number - 1].layer
+  claim core.draw_filled.calls.size == 1 and hints.calls.size == 1
+  claim before core.draw_filled(_, drawn, restored) {
+    drawn == layer
+      and restored == core.credits(layer).filter(credit => goes_back(credit, layer, guesses, asked))
+  }
+
+  claim before hints(loose, _) {
+    loose == core.credits(layer).filter(credit => not goes_back(credit, layer, guesses, asked))
+  }
+
+  // Nothing is given away to a solver who has neither guessed nor asked.
+  claim before core.draw_filled(_, _, restored) {
+    if guesses.is_empty() and asked.is_empty() { restored.is_empty() }
+  }
 
   year = history.years[year_number - 1]
   gaps = puzzle.solve(year.layer, guesses, asked)

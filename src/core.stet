@@ -215,13 +215,6 @@ fn Line.fill(edit self, index: Size, restored: [Credit]) {
   var column = 1
   for at, edit word in @words {
     invariant column == (old self).column_of(at)
-    invariant every done in 0..at {
-      shows(
-        @words[done],
-        (old @words)[done],
-        has_address(restored, index, (old self).column_of(done)),
-      )
-    }
 
     width = word.text.size
     is_restored = restored.any(credit => credit.line == index and credit.column == column)

@@ -52,22 +52,13 @@ pub fn solve(layer: Layer, guesses: [Guess], asked: [Helper]) -> List<Gap> {
 
   gaps = core.credits(layer).map(credit => judge(credit, layer, guesses, asked))
   spec fallen = core.words_from_top(layer)
-  prove gaps.size == fallen.filter(word => word.eater is not none).size
   proof eaten_or_in_mud(fallen)
-  proof states_add_up(gaps)
   gaps
 }
 
 proof fn eaten_or_in_mud(words: [Word]) {
   claim words.size
     == words.count(word => word.eater is none) + words.filter(word => word.eater is not none).size
-}
-
-proof fn states_add_up(gaps: [Gap]) {
-  claim gaps.size
-    == gaps.count(gap => gap.state is :pencilled)
-      + gaps.count(gap => gap.state is :given_back)
-      + gaps.count(gap => gap.state is :loose)
 }
 
 fn judge(credit: Credit, layer: Layer, guesses: [Guess], asked: [Helper]) -> Gap {

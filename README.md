@@ -31,6 +31,39 @@ memory: 100,000 years take about 4 seconds and 750 MB, and make a 200 MB book. T
 if the book can't be saved, and 2 for a bad option. A run that's stopped while it saves leaves the
 old file as it was, and a hidden `.saving~` file beside it.
 
+## Worksheets
+`--sheet` makes a puzzle of one year, in place of the book. It needs the core's `--seed`, and its
+`--years` if that isn't 40. `--out` saves it.
+
+    tmp/uneaten --seed 11 --sheet 39
+    tmp/uneaten --seed 11 --sheet 39 --pencil guesses.txt --ask Tuppence
+
+`--pencil` reads your guesses, one to a line, as in `a3 hurricane`. The address may point at any
+mark of a gap, and only the last guess in a gap counts. Capitals and closing commas or full stops
+don't matter. When you're stuck, `--ask` takes the names of sea pigs or herds, separated by commas,
+and they give back what they ate that year. `--ask all` gives back everything.
+
+With `a3 hurricane` and `b1 storm` in the file, the second command prints this, in part:
+
+    YEAR 39              +-....:....1....:....2....:....3....:....4....:....5....-+
+    Oct Sea Pen Row    a | A hurricane _______ the ___ to the ______ and a ______ |
+                       b | _____ came, late and ______ like plums.                |
+
+    a3 hurricane: right, eaten by Mungo
+    b1 storm: wrong
+
+    Loose words, by width:
+       3: sea
+       5: bloom
+       6: roots, second sweet,
+       7: stirred
+    Still to ask: Elsie, Agnes and Posy.
+
+    Eaten 9, pencilled 1, given back 2, loose 6.
+
+The exit code is 2 for a bad option, year, name or guess, and 1 if the guesses can't be read or the
+sheet can't be saved. NOTES.md has the rules in full.
+
 ## What's proved
 These hold for every seed and number of years, in any run that finishes. It isn't proved that a run
 never panics.
@@ -64,7 +97,19 @@ Those proofs stop short of the page's layout. That the ruler lines up with the c
 address is spelled as in b14, and the spaces and line breaks in a list of words are only tested. So
 is the last step, which hands each layer and page to the output.
 
-The compiler also checks that neither the simulation nor the book can read the clock, a file or
+Of a sheet (src/puzzle.stet, src/sheet.stet and src/core.stet):
+- Every word that fell that year is exactly one of: still in the mud, pencilled, given back or loose.
+- An eaten word is pencilled just when the last guess in its gap spells it. Otherwise it's given
+  back just when its eater was asked, or the herd that it walked with that year, or everyone.
+- In the layer that's drawn, those words are in their own gaps, as they fell. Every other gap has
+  just as many underscores, and the uneaten words are unchanged.
+- With no guesses and nobody asked, no word goes back.
+
+Those proofs begin once the guesses and names have been read, and end before the parts of the sheet
+are put together. Reading them, and whether a guess spells a word, are only tested. So are the marks,
+the lists of loose words and their eaters, and the printed tally.
+
+The compiler also checks that the simulation, the book and the sheet can't read the clock, a file or
 unseeded random numbers.
 
 ## What's checked as it runs
@@ -82,6 +127,11 @@ books back for generated seeds (src/book.tests), which also tests the layout.
   herds, crabs, distance and death. A habit that speaks of eating or of company is borne out by it.
 - The year that lost the most reads only "and then, slowly, the".
 
+A whole sheet is compared with one that's made by hand from the printed book, for generated seeds,
+guesses and names (src/sheet.tests). That also tests that its note is the book's. src/main.tests
+tests that a refusal prints no sheet and saves nothing, and test/books.sh that four books are just
+as they were before there were sheets.
+
 Also only tested: herds follow the freshest fall, lean years lose nothing, a seed always gives the
 same book, and the rules in NOTES.md for appetite, hunger, young, joining, dividing, strangers and
 names. Each word's richness is written by hand in src/stories.stet. A test holds the words that have
@@ -90,5 +140,6 @@ none to a list of small words, but nothing checks that a noun is ranked as a nou
 ## The source
 src/history.stet runs the years. `stories` and `news` make the words, `foraging` moves the herds,
 and `population` keeps their births, deaths and crabs. `book` prints the result, through `core`,
-`notes`, `lives` and `habits`. To add news, write a line in src/stories.stet. That changes the
-history that each seed gives.
+`notes`, `lives` and `habits`. For a worksheet, `pencil` reads the guesses, `helpers` reads the
+names, `puzzle` decides which words go back, and `sheet` prints it. The news is in src/stories.stet.
+Adding to it would change the history that each seed gives, and books have to stay as they are.

@@ -1,8 +1,7 @@
 # Notes
 
 ## Open questions
-- May `--out` name the file that `--pencil` reads? The ticket doesn't refuse it, so the guesses are
-  read first, and the sheet then replaces them, as it would any file that `--out` names.
+None.
 
 ## Rules that must always hold
 1. Every fallen word is either still in the mud or credited to exactly one sea pig.
@@ -17,6 +16,10 @@
    back or loose.
 9. A word only ever goes back into its own gap, and only when it was guessed or asked for.
 10. Every book stays exactly as it was before there were sheets.
+11. A letter shown in a gap is always the first letter of the word that fell there.
+12. No run changes the file of guesses.
+13. Without `--initials`, every sheet stays exactly as it was before there were initials, unless
+    it's refused to keep rule 12.
 
 ## Other rules that a reader would notice
 - The command prints, unless `--out` names a file to save.
@@ -50,6 +53,8 @@
   the tally, with a blank line between them. An empty part is left out.
 - The layer and note are the book's, but pencilled and given words are back as they really fell, and
   a loose word's gap is filled with underscores. A word both guessed and given is pencilled.
+- With `--initials`, a loose word's gap has its first letter, as it fell, in place of the first
+  underscore, even after a wrong guess. A word of one letter then shows whole, but is still loose.
 - A guess is an address (a small letter and digits) and one word. Blank lines and spare whitespace
   are skipped, but a blank line still counts toward the number of a malformed one.
 - An address may point at any mark of a gap. Any other, however large its number, has no gap there.
@@ -64,7 +69,10 @@
   As with any option, only the last `--ask` counts.
 - Loose words are listed by width, narrowest first, and then in ASCII order, with their repeats and
   punctuation. Their eaters are named once each, in the order of the lives. Both wrap at 79 columns.
-- The exit code is 2 for `--sheet` without `--seed`, `--ask` or `--pencil` without `--sheet`, a year
-  outside the core, an unknown or crab's name, or a malformed guess. It's 1 if the guesses can't be
-  read, or aren't UTF-8. The options and names are checked before the guesses are read. A refusal
-  prints no sheet and saves nothing.
+- `--out` may not name the file that `--pencil` reads, by any spelling, symbolic link or hard link.
+  A terminal or a pipe keeps no guesses that could be lost, so it may be both.
+- The exit code is 2 for `--sheet` without `--seed`, `--ask`, `--pencil` or `--initials` without
+  `--sheet`, a year outside the core, an unknown or crab's name, an output that's the file of
+  guesses, or a malformed guess. It's 1 if the guesses can't be read, or aren't UTF-8, and so for a
+  missing file that both options name. The options and names are checked before the guesses are
+  read. A refusal prints no sheet and saves nothing.

@@ -165,32 +165,45 @@ pub fn credits(layer: Layer) -> List<Credit> {
 }
 
 // Draws a layer for a worksheet. The `restored` words are back in their gaps, and the other gaps
-// are filled with underscores.
-pub fn draw_filled(year_number: Int, layer: Layer, restored: [Credit]) -> Text {
+// are filled with underscores. With initials, those begin with their word's first letter instead.
+pub fn draw_filled(
+  year_number: Int,
+  layer: Layer,
+  restored: [Credit],
+  with_initials: Bool,
+) -> Text {
   // Between the edges is each filled line, once and in order.
-  spec lines = filled_lines(layer, restored)
+  spec lines = filled_lines(layer, restored, with_initials)
   claim result.bytes
     == top_edge(year_number).bytes
       + range_list(0, lines.size).flat_map(at => lines[at].row(at).bytes)
       + bottom_edge().bytes
 
-  draw_lines(year_number, filled_lines(layer, restored))
+  draw_lines(year_number, filled_lines(layer, restored, with_initials))
 }
 
-fn filled_lines(layer: Layer, restored: [Credit]) -> List<Line> {
+fn filled_lines(layer: Layer, restored: [Credit], with_initials: Bool) -> List<Line> {
   claim result.size == lay_out(layer).size
-  claim every index, line in result { line.is_filling_of(lay_out(layer)[index], index, restored) }
+  claim every index, line in result {
+    line.is_filling_of(lay_out(layer)[index], index, restored, with_initials)
+  }
 
   var lines = lay_out(layer)
-  for index, edit line in lines { line.fill(index, restored) }
+  for index, edit line in lines { line.fill(index, restored, with_initials) }
   lines
 }
 
 // Each place on the line shows the word that fell there, if that's uneaten or its address is among
-// the restored, and otherwise just as many underscores.
-spec fn Line.is_filling_of(self, fallen: Line, index: Int, restored: [Credit]) -> Bool {
+// the restored, and otherwise just as many underscores, but for that word's own initial.
+spec fn Line.is_filling_of(
+  self,
+  fallen: Line,
+  index: Int,
+  restored: [Credit],
+  with_initials: Bool,
+) -> Bool {
   @label == fallen.label and @words.size == fallen.words.size and every at, word in fallen.words {
-    shows(@words[at], word, has_address(restored, index, fallen.column_of(at)))
+    shows(@words[at], word, has_address(restored, index, fallen.column_of(at)), with_initials)
   }
 }
 
@@ -198,19 +211,21 @@ spec fn has_address(credits: [Credit], line: Int, column: Int) -> Bool {
   any credit in credits { credit.line == line and credit.column == column }
 }
 
-spec fn shows(drawn: Word, fallen: Word, is_restored: Bool) -> Bool {
+spec fn shows(drawn: Word, fallen: Word, is_restored: Bool, with_initials: Bool) -> Bool {
   drawn.eater is none
     and drawn.text.size == fallen.text.size
     and if fallen.eater is none or is_restored {
       drawn.text == fallen.text
     } else {
-      every byte in drawn.text.bytes { byte == '_' }
+      every at, byte in drawn.text.bytes {
+        byte == if with_initials and at == 0 { fallen.text[0] } else { '_' }
+      }
     }
 }
 
 // Replaces each eaten word with what's to be drawn in its gap.
-fn Line.fill(edit self, index: Size, restored: [Credit]) {
-  claim @is_filling_of(old self, index, restored)
+fn Line.fill(edit self, index: Size, restored: [Credit], with_initials: Bool) {
+  claim @is_filling_of(old self, index, restored, with_initials)
 
   var column = 1
   for at, edit word in @words {
@@ -218,8 +233,13 @@ fn Line.fill(edit self, index: Size, restored: [Credit]) {
 
     width = word.text.size
     is_restored = restored.any(credit => credit.line == index and credit.column == column)
-    if word.eater is not none and not is_restored { word.text = "_".repeat(width) }
+    if word.eater is not none and not is_restored { word.text = blank(word.text, with_initials) }
     word.eater = none
     column += width + 1
   }
+}
+
+// What stands in a loose word's gap: ______ for "plums.", or p_____ with initials.
+fn blank(word: Str, with_initials: Bool) -> Text {
+  if with_initials { word[..1] + "_".repeat(word.size - 1) } else { "_".repeat(word.size) }
 }

@@ -38,8 +38,13 @@ test "an eaten word's address is where its gap begins" {
 
 test "a restored word is back in its own gap, and the other gap has underscores" {
   layer = nibbled_layer()
-  expect draw_filled(12, layer, credits(layer)[1..]).lines()[2..4] == [
+  expect draw_filled(12, layer, credits(layer)[1..], with_initials: false).lines()[2..4] == [
     "May Long Ooze      b | The _______ came in, and then more of them came in     |",
     "                   c | too, like cutlery.                                     |",
   ]
+}
+
+test "an initial keeps its case, hides punctuation, and is all of a one-letter word" {
+  expect ["Marigold", "plums.", "Augusta's", "a"].map(word => blank(word, with_initials: true))
+    == ["M_______", "p_____", "A________", "a"]
 }

@@ -16,12 +16,14 @@ data Options {
   sheet: Int?,  // make a worksheet for this year instead of the book
   ask: Text?,  // sea pigs or herds who give their words back, with commas; or all
   pencil: cli.File?,  // your guesses, one to a line, as in: b14 krill
+  initials: Bool,  // show each loose word's first letter in its gap
 }
   where sheet is none or seed is not none, "--sheet needs --seed, to say which core it's from",
     if sheet is some(year) { 1 <= year <= years },
     "--sheet has to be a year of the core, from 1 to --years",
     ask is none or sheet is not none, "--ask needs --sheet",
-    pencil is none or sheet is not none, "--pencil needs --sheet"
+    pencil is none or sheet is not none, "--pencil needs --sheet",
+    not initials or sheet is not none, "--initials needs --sheet"
 
 Options is cli.Cli {
   seed as "-s --seed N",
@@ -64,5 +66,5 @@ fn write(options: Options) {
 fn make_sheet(past: History, year: Int, options: Options) -> Text {
   asked = if options.ask is some(names) { helpers.find(names, past.roll) } else { [] }
   guesses = if options.pencil is some(file) { pencil.parse(io.read_text(file.path())) } else { [] }
-  sheet.page(past, year, guesses, asked)
+  sheet.page(past, year, guesses, asked, options.initials)
 }

@@ -330,3 +330,223 @@ test "guesses that are malformed, unreadable or for no sheet are refused" with s
     expect_refusal("{sheet_with} binary.txt", 1, "\"binary.txt\": it isn't UTF-8 text")
   })
 }
+
+test "--initials begins each loose word's gap with its first letter" with scenarios {
+  with_tool(() => {
+    expect run_command("--seed 11 --sheet 39 --initials") == printing("""
+      Core no. 11, being 40 years of the deep seabed
+
+      YEAR 39              +-....:....1....:....2....:....3....:....4....:....5....-+
+      Oct Sea Pen Row    a | A h________ s______ the s__ to the r_____ and a s_____ |
+                         b | b____ came, l___ and s_____ like p_____                |
+      Aug Sea Pen Row    c | The flying fish had a wonderful season, apart from     |
+                         d | those who met the frigatebirds on the way up.          |
+                           +--------------------------------------------------------+
+        Current from the north-west. Of 36 words, 27 remain.
+        - The Doorknob herd, a pair, spent the year at Far Pillow.
+        - The Bonnet herd, just the two of them, plodded from Pale Furrow by way of
+          Great Dimple and Little Dimple to Sea Pen Row. It ate four words at Sea Pen
+          Row. The crab Staple no longer fitted under Tuppence, and walked off.
+          Tuppence died, being old. At Sea Pen Row the herd fell in with the Bobbin
+          herd, and was counted with them afterwards.
+        - The Bobbin herd, four strong, toiled from Widow's Apron by way of Little
+          Dimple to Sea Pen Row. It ate five words at Sea Pen Row. Burdock was born
+          to Mungo. At Sea Pen Row, Posy sheltered a young crab, perhaps without
+          noticing. I call it Nettle.
+
+      Loose words, by width:
+         3: sea
+         4: late
+         5: bloom
+         6: plums. roots, second sweet,
+         7: stirred
+         9: hurricane
+      Still to ask: Elsie, Tuppence, Agnes, Mungo and Posy.
+
+      Eaten 9, pencilled 0, given back 0, loose 9.
+      """)
+  })
+}
+
+test "a wrongly guessed gap shows its initial, which isn't a right guess itself" with scenarios {
+  with_tool(() => {
+    write_file("guesses.txt", "a3 hurricane\nb1 storm\na25 s\n")
+    expect run_command("--seed 11 --sheet 39 --ask Tuppence --pencil guesses.txt --initials")
+      == printing("""
+        Core no. 11, being 40 years of the deep seabed
+
+        YEAR 39              +-....:....1....:....2....:....3....:....4....:....5....-+
+        Oct Sea Pen Row    a | A hurricane s______ the s__ to the r_____ and a s_____ |
+                           b | b____ came, late and s_____ like plums.                |
+        Aug Sea Pen Row    c | The flying fish had a wonderful season, apart from     |
+                           d | those who met the frigatebirds on the way up.          |
+                             +--------------------------------------------------------+
+          Current from the north-west. Of 36 words, 27 remain.
+          - The Doorknob herd, a pair, spent the year at Far Pillow.
+          - The Bonnet herd, just the two of them, plodded from Pale Furrow by way of
+            Great Dimple and Little Dimple to Sea Pen Row. It ate four words at Sea Pen
+            Row. The crab Staple no longer fitted under Tuppence, and walked off.
+            Tuppence died, being old. At Sea Pen Row the herd fell in with the Bobbin
+            herd, and was counted with them afterwards.
+          - The Bobbin herd, four strong, toiled from Widow's Apron by way of Little
+            Dimple to Sea Pen Row. It ate five words at Sea Pen Row. Burdock was born
+            to Mungo. At Sea Pen Row, Posy sheltered a young crab, perhaps without
+            noticing. I call it Nettle.
+
+        a3 hurricane: right, eaten by Mungo
+        b1 storm: wrong
+        a25 s: wrong
+
+        Loose words, by width:
+           3: sea
+           5: bloom
+           6: roots, second sweet,
+           7: stirred
+        Still to ask: Elsie, Agnes and Posy.
+
+        Eaten 9, pencilled 1, given back 2, loose 6.
+        """)
+  })
+}
+
+test "an initial is capital or small, as it fell" with scenarios {
+  with_tool(() => {
+    expect run_command("--seed 5 --years 6 --sheet 4 --initials") == printing("""
+      Core no. 5, being 6 years of the deep seabed
+
+      YEAR 4               +-....:....1....:....2....:....3....:....4....:....5....-+
+      Jun Pale Furrow    a | Someone on the M_______ r___ a l_____ twice, t___ it   |
+                         b | s_____ and t____ it after the c_______ it c___ with.   |
+      May Second Thought c | A young h_______ mistook a s______ for the way h____   |
+                         d | The v______ pushed all night, and the e__ took it      |
+                         e | anyway.                                                |
+                           +--------------------------------------------------------+
+        Current from the south-west. Of 41 words, 28 remain.
+        - The Mitten herd, four of them, tiptoed from Widow's Apron by way of Second
+          Thought to Pale Furrow. It ate three words at Second Thought.
+        - The Footstool herd, four of them, plodded from Widow's Apron to Pale
+          Furrow. It ate four words at Pale Furrow. Hob died, full of years. Gruel
+          was born to Pudge.
+        - The Candle herd, four strong, toiled from Widow's Apron by way of Second
+          Thought and Pale Furrow to Cable Crossing. It ate one word at Second
+          Thought and two words at Pale Furrow. Basil died quietly of age.
+        - The Inkwell herd, three in all, ambled from Widow's Apron to Pale Furrow.
+        - The Doorknob herd, three in all, plodded from Widow's Apron by way of Great
+          Dimple to Pale Furrow.
+        - The Bolster herd, three strong, trudged from Widow's Apron by way of Second
+          Thought to Pale Furrow. It ate one word at Second Thought and two words at
+          Pale Furrow. Tansy was born to Myrtle.
+
+      Loose words, by width:
+         3: ebb
+         4: came read tore
+         5: home. threw
+         6: letter small,
+         7: sandbar village
+         8: Marigold cherries humpback
+      Still to ask: Mabel, Sorrel, Hob, Pudge, Moll, Basil, Myrtle, Bodkin, Hazel,
+      Medlar, Maud, Radish and Tuppence.
+
+      Eaten 13, pencilled 0, given back 0, loose 13.
+      """)
+  })
+}
+
+test "words that are given back are whole, and the rest have initials" with scenarios {
+  with_tool(() => {
+    expect run_command("--seed 2 --years 200 --sheet 99 --ask teapot-2 --initials") == printing("""
+      Core no. 2, being 200 years of the deep seabed
+
+      YEAR 99              +-....:....1....:....2....:....3....:....4....:....5....-+
+      Sep Worm Script    a | A cloud of locusts set out for a warmer country and    |
+                         b | misjudged the width of the water.                      |
+      May Quiet Corner   c | The river broke its banks and sent us an o_______ with |
+                         d | the b______ still on it and a surprised h___           |
+                           +--------------------------------------------------------+
+        Current from the west. Of 37 words, 30 remain.
+        - The Teapot-2 herd, four strong, walked from Clinker Bank to Worm Script. It
+          ate four words at Worm Script. The crab Prickle-3 outgrew Hester-2, and
+          went to seek its fortune. Crumpet-2 was born to Ida-2.
+        - The Saltcellar-2 herd, six of them, spent the year at Far Pillow.
+        - The Slipper-2 herd, three of them, came in from the unsurveyed dark, and
+          walked from Lost Anchor by way of Glass Garden, Great Dimple and Cable
+          Crossing to Quiet Corner. It ate three words at Quiet Corner. Quince-2 was
+          born to Pippin-2.
+
+      Loose words, by width:
+         4: hen.
+         7: blossom
+         8: orchard,
+      Still to ask: Pippin-2, Muffin-2 and Tilly-2.
+
+      Eaten 7, pencilled 0, given back 4, loose 3.
+      """)
+  })
+}
+
+test "without --initials, no gap has a letter" with scenarios {
+  with_tool(() => {
+    write_file("guesses.txt", "a3 hurricane\n")
+    expect run_command("--seed 11 --sheet 39 --pencil guesses.txt") == printing("""
+      Core no. 11, being 40 years of the deep seabed
+
+      YEAR 39              +-....:....1....:....2....:....3....:....4....:....5....-+
+      Oct Sea Pen Row    a | A hurricane _______ the ___ to the ______ and a ______ |
+                         b | _____ came, ____ and ______ like ______                |
+      Aug Sea Pen Row    c | The flying fish had a wonderful season, apart from     |
+                         d | those who met the frigatebirds on the way up.          |
+                           +--------------------------------------------------------+
+        Current from the north-west. Of 36 words, 27 remain.
+        - The Doorknob herd, a pair, spent the year at Far Pillow.
+        - The Bonnet herd, just the two of them, plodded from Pale Furrow by way of
+          Great Dimple and Little Dimple to Sea Pen Row. It ate four words at Sea Pen
+          Row. The crab Staple no longer fitted under Tuppence, and walked off.
+          Tuppence died, being old. At Sea Pen Row the herd fell in with the Bobbin
+          herd, and was counted with them afterwards.
+        - The Bobbin herd, four strong, toiled from Widow's Apron by way of Little
+          Dimple to Sea Pen Row. It ate five words at Sea Pen Row. Burdock was born
+          to Mungo. At Sea Pen Row, Posy sheltered a young crab, perhaps without
+          noticing. I call it Nettle.
+
+      a3 hurricane: right, eaten by Mungo
+
+      Loose words, by width:
+         3: sea
+         4: late
+         5: bloom
+         6: plums. roots, second sweet,
+         7: stirred
+      Still to ask: Elsie, Tuppence, Agnes and Posy.
+
+      Eaten 9, pencilled 1, given back 0, loose 8.
+      """)
+  })
+}
+
+test "--initials changes nothing in a year with no loose words" with scenarios {
+  with_tool(() => {
+    whole = "--seed 5 --years 6 " + each("--sheet 5", "--sheet 3 --ask all")
+    plain = run_command(whole)
+    expect plain.stdout.ends_with("The year is whole.\n")
+    expect run_command("{whole} --initials") == plain
+  })
+}
+
+test "--out saves a sheet with its initials" with scenarios {
+  with_tool(() => {
+    expect run_command("--seed 11 --sheet 39 --initials --out sheet.txt") == CommandResult {}
+    expect read_file("sheet.txt") == run_command("--seed 11 --sheet 39 --initials").stdout
+  })
+}
+
+test "--initials is in the help, needs a sheet and takes no value" with scenarios {
+  with_tool(() => {
+    expect run_command("--help").stdout.contains("--initials      show each loose word's first")
+    expect_refusal("--seed 11 --initials", 2, "--initials needs --sheet (see --help)")
+    expect_refusal(
+      "--seed 11 --sheet 39 --initials=true",
+      2,
+      "--initials doesn't take a value (see --help)",
+    )
+  })
+}

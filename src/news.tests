@@ -61,6 +61,14 @@ test "outside a lean year, only the small words are tasteless" (seed: Int) {
   }
 }
 
+test "every word that can be eaten begins with a letter, to be its initial" (seed: Int) {
+  var rng = random.new(seed)
+  surface = Surface(edit rng)
+  for story in rich_stories() + stories.whale_fall {
+    expect surface.tell(story, edit rng).all(word => word.text[0].is_letter())
+  }
+}
+
 test "a lean story has nothing to eat" (seed: Int) {
   var rng = random.new(seed)
   surface = Surface(edit rng)

@@ -14,16 +14,23 @@ spec fn goes_back(credit: Credit, layer: Layer, guesses: [Guess], asked: [Helper
   puzzle.was_guessed(credit, guesses) or puzzle.was_asked_for(credit, layer, asked)
 }
 
-pub fn page(history: History, year_number: Int, guesses: [Guess], asked: [Helper]) -> Text
-    uses nothing {
+pub fn page(
+  history: History,
+  year_number: Int,
+  guesses: [Guess],
+  asked: [Helper],
+  with_initials: Bool = false,
+) -> Text uses nothing {
   require 1 <= year_number <= history.years.size
 
   // This year's layer is drawn once. The words that go back into it are just those that were
-  // guessed or asked for, and the hints are made from just the others.
+  // guessed or asked for, and the hints are made from just the others. It has initials just when
+  // they're wanted.
   spec layer = history.years[year_number - 1].layer
   claim core.draw_filled.calls.size == 1 and hints.calls.size == 1
-  claim before core.draw_filled(_, drawn, restored) {
+  claim before core.draw_filled(_, drawn, restored, has_initials) {
     drawn == layer
+      and has_initials == with_initials
       and restored == core.credits(layer).filter(credit => goes_back(credit, layer, guesses, asked))
   }
 
@@ -32,7 +39,7 @@ pub fn page(history: History, year_number: Int, guesses: [Guess], asked: [Helper
   }
 
   // Nothing is given away to a solver who has neither guessed nor asked.
-  claim before core.draw_filled(_, _, restored) {
+  claim before core.draw_filled(_, _, restored, _) {
     if guesses.is_empty() and asked.is_empty() { restored.is_empty() }
   }
 
@@ -40,7 +47,7 @@ pub fn page(history: History, year_number: Int, guesses: [Guess], asked: [Helper
   gaps = puzzle.solve(year.layer, guesses, asked)
   parts: List<Text> = [
     book.subtitle(history),
-    core.draw_filled(year.number, year.layer, puzzle.restored(gaps))
+    core.draw_filled(year.number, year.layer, puzzle.restored(gaps), with_initials)
       + notes.note_in_book(history, year),
     marks(guesses, gaps, history.roll),
     hints(puzzle.loose(gaps), history.roll),

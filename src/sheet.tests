@@ -69,7 +69,13 @@ fn hints_by_hand(loose: [Hole]) -> Text {
 }
 
 // `givers` are the sea pigs who give their words back.
-fn by_hand(text: Str, year: Int, scribbles: [Scribble], givers: [Text]) -> Text {
+fn by_hand(
+  text: Str,
+  year: Int,
+  scribbles: [Scribble],
+  givers: [Text],
+  with_initials: Bool,
+) -> Text {
   holes = holes_in(text, year)
   var marks_made = "", right = List<Hole>()
   for at, scribble in scribbles {
@@ -94,6 +100,10 @@ fn by_hand(text: Str, year: Int, scribbles: [Scribble], givers: [Text]) -> Text 
     expect drawing[start..end].is_blank()
     filling = if loose.has(hole) { "_".repeat(hole.word.size) } else { hole.word }
     drawing = drawing[..start] + filling + drawing[end..]
+    if with_initials and loose.has(hole) {
+      letter = hole.word.bytes.first_where(byte => byte.is_letter()) else panic("it has no letter")
+      drawing = drawing[..start] + "{Char(letter)}" + drawing[start + 1..]
+    }
   }
 
   var sheet = "{text.lines()[1]}\n\n{drawing}\n"
@@ -147,8 +157,11 @@ fn check_sheet(past: History, text: Str, year: Int, attempts: [Attempt], request
   guesses = pencil.parse(scribbles.map(one => "{one.letter}{one.column} {one.word}").join("\n"))
   answers = requests.map(request => request.name_and_givers(past, year))
   asked = answers.flat_map(((name, _)) => helpers.find(name, past.roll))
-  expect page(past, year, guesses, asked)
-    == by_hand(text, year, scribbles, answers.flat_map(((_, givers)) => givers))
+  givers = answers.flat_map(((_, pigs)) => pigs)
+  for with_initials in [false, true] {
+    expect page(past, year, guesses, asked, with_initials)
+      == by_hand(text, year, scribbles, givers, with_initials)
+  }
 }
 
 test "a sheet is what a reader would make from the book" (

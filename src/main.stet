@@ -5,7 +5,7 @@ import system
 import ./book
 import ./helpers { BadName }
 import ./history { History }
-import ./pencil { Malformed }
+import ./pencil { Guess, Malformed }
 import ./sheet
 
 // Writes the history of a deep seabed, less whatever the sea pigs ate.
@@ -34,6 +34,8 @@ Options is cli.Cli {
   pencil as "--pencil FILE"
 }
 
+type OutputIsGuesses {}
+
 fn main() -> u8 {
   options = cli.read<Options>("uneaten") catch e { return cli.report(e) }
   write(options) catch e {
@@ -42,6 +44,10 @@ fn main() -> u8 {
       Malformed(guess) => io.report(
         2,
         "uneaten: line {guess.line_number} of the guesses has to be an address and a word, as in: b14 krill",
+      )
+      OutputIsGuesses(_) => io.report(
+        2,
+        "uneaten: --out can't be the file that --pencil reads, or your guesses would be lost",
       )
       io.Error(reason) => io.report(1, "uneaten: {reason}")
     }
@@ -65,6 +71,17 @@ fn write(options: Options) {
 
 fn make_sheet(past: History, year: Int, options: Options) -> Text {
   asked = if options.ask is some(names) { helpers.find(names, past.roll) } else { [] }
-  guesses = if options.pencil is some(file) { pencil.parse(io.read_text(file.path())) } else { [] }
+  guesses = if options.pencil is some(file) { read_guesses(file, options.out) } else { [] }
   sheet.page(past, year, guesses, asked, options.initials)
+}
+
+fn read_guesses(file: cli.File, out: cli.File?) -> List<Guess> {
+  if would_write_to(file, out) { fail OutputIsGuesses {} }
+  pencil.parse(io.read_text(file.path()))
+}
+
+// A terminal or a pipe keeps nothing that could be lost, so it may be both read and written.
+fn would_write_to(file: cli.File, out: cli.File?) -> Bool {
+  output = out?.path() else return false
+  io.stat(file.path())?.kind == :file and io.is_same_file(file.path(), output)
 }

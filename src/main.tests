@@ -550,3 +550,37 @@ test "--initials is in the help, needs a sheet and takes no value" with scenario
     )
   })
 }
+
+test "--out can't be the file of guesses, however it's spelled and whatever it holds"
+    with scenarios {
+  with_tool(() => {
+    guesses = each("a3 hurricane\n", "", "not a guess\n")
+    out = each("guesses.txt", "./guesses.txt", "guesses.txt --initials")
+    write_file("guesses.txt", guesses)
+    expect run_command("--seed 11 --sheet 39 --pencil guesses.txt --out {out}") == CommandResult {
+      exit_code: 2,
+      stderr: "uneaten: --out can't be the file that --pencil reads, or your guesses would be lost\n",
+    }
+
+    expect read_file("guesses.txt") == guesses
+  })
+}
+
+test "--out may be a new file, or a copy of the guesses" with scenarios {
+  with_tool(() => {
+    for name in ["guesses.txt", "copy.txt"] { write_file(name, "a3 hurricane\n") }
+    command = "--seed 11 --sheet 39 --pencil guesses.txt"
+    out = each("new.txt", "copy.txt")
+    expect run_command("{command} --out {out}") == CommandResult {}
+    expect read_file(out) == run_command(command).stdout
+    expect read_file("guesses.txt") == "a3 hurricane\n"
+  })
+}
+
+test "missing guesses are still unreadable when --out names them too" with scenarios {
+  with_tool(() => {
+    expect run_command("--seed 11 --sheet 39 --pencil lost.txt --out lost.txt")
+      == CommandResult { exit_code: 1, stderr: "uneaten: \"lost.txt\": no such file or folder\n" }
+    expect read_file("lost.txt") is none
+  })
+}

@@ -1,0 +1,32 @@
+#!/bin/sh
+# No run of the built program, $PROGRAM, changes the guesses, however it reaches them on a real disk.
+set -eu
+
+sheet() { "$PROGRAM" --seed 11 --sheet 39 "$@"; }
+
+is_refused() {
+  code=0
+  sheet "$@" 2> error.txt || code=$?
+  [ "$code" -eq 2 ]
+  grep -q -e '--out.*--pencil' error.txt
+  [ "$(cat guesses.txt)" = "a3 hurricane" ]
+}
+
+echo 'a3 hurricane' > guesses.txt
+mkdir below
+ln guesses.txt hard
+ln -s guesses.txt soft
+ln -s ../soft below/softer
+ln -s . here
+for name in "$PWD/guesses.txt" below/../guesses.txt hard soft below/softer here/guesses.txt; do
+  is_refused --pencil guesses.txt --out "$name"
+  is_refused --pencil "$name" --out guesses.txt
+done > printed.txt
+[ ! -s printed.txt ]
+is_refused --pencil /dev/stdin --out guesses.txt < guesses.txt
+
+# A link to another file is still followed, and a device may be both read and written.
+ln -s sheet.txt elsewhere
+sheet --pencil soft --out elsewhere
+sheet --pencil guesses.txt --out /dev/stdout | cmp - sheet.txt
+sheet --pencil /dev/null --out /dev/null

@@ -1,7 +1,8 @@
 # Notes
 
 ## Open questions
-None.
+- Should `--pencil guesses.txt >> guesses.txt` be refused? The ticket only names `--out`, and keeps
+  every other sheet, but this run would change the guesses. So it's refused in the same way.
 
 ## Rules that must always hold
 1. Every fallen word is either still in the mud or credited to exactly one sea pig.
@@ -70,7 +71,9 @@ None.
 - Loose words are listed by width, narrowest first, and then in ASCII order, with their repeats and
   punctuation. Their eaters are named once each, in the order of the lives. Both wrap at 79 columns.
 - `--out` may not name the file that `--pencil` reads, by any spelling, symbolic link or hard link.
-  A terminal or a pipe keeps no guesses that could be lost, so it may be both.
+  A terminal or a pipe keeps no guesses that could be lost, so it may be both. Nor is a sheet
+  printed into that file. But a shell's `>` empties it before the program starts, and errors go
+  wherever `2>>` sends them.
 - The exit code is 2 for `--sheet` without `--seed`, `--ask`, `--pencil` or `--initials` without
   `--sheet`, a year outside the core, an unknown or crab's name, an output that's the file of
   guesses, or a malformed guess. It's 1 if the guesses can't be read, or aren't UTF-8, and so for a

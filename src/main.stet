@@ -47,7 +47,7 @@ fn main() -> u8 {
       )
       OutputIsGuesses(_) => io.report(
         2,
-        "uneaten: --out can't be the file that --pencil reads, or your guesses would be lost",
+        "uneaten: neither --out nor a redirect may write to the file that --pencil reads",
       )
       io.Error(reason) => io.report(1, "uneaten: {reason}")
     }
@@ -82,6 +82,6 @@ fn read_guesses(file: cli.File, out: cli.File?) -> List<Guess> {
 
 // A terminal or a pipe keeps nothing that could be lost, so it may be both read and written.
 fn would_write_to(file: cli.File, out: cli.File?) -> Bool {
-  output = out?.path() else return false
+  output: Path = out?.path() else "/dev/stdout"  // A shell may have sent that to the file.
   io.stat(file.path())?.kind == :file and io.is_same_file(file.path(), output)
 }

@@ -559,7 +559,7 @@ test "--out can't be the file of guesses, however it's spelled and whatever it h
     write_file("guesses.txt", guesses)
     expect run_command("--seed 11 --sheet 39 --pencil guesses.txt --out {out}") == CommandResult {
       exit_code: 2,
-      stderr: "uneaten: --out can't be the file that --pencil reads, or your guesses would be lost\n",
+      stderr: "uneaten: neither --out nor a redirect may write to the file that --pencil reads\n",
     }
 
     expect read_file("guesses.txt") == guesses

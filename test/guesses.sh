@@ -24,9 +24,13 @@ for name in "$PWD/guesses.txt" below/../guesses.txt hard soft below/softer here/
 done > printed.txt
 [ ! -s printed.txt ]
 is_refused --pencil /dev/stdin --out guesses.txt < guesses.txt
+is_refused --pencil guesses.txt --out /dev/stdout >> guesses.txt
+is_refused --pencil guesses.txt >> guesses.txt
 
-# A link to another file is still followed, and a device may be both read and written.
+# A link or a redirect to another file still works, and a device may be both read and written.
 ln -s sheet.txt elsewhere
 sheet --pencil soft --out elsewhere
 sheet --pencil guesses.txt --out /dev/stdout | cmp - sheet.txt
+sheet --pencil guesses.txt >> printed.txt
+cmp printed.txt sheet.txt
 sheet --pencil /dev/null --out /dev/null

@@ -37,6 +37,8 @@ Options is cli.Cli {
 type OutputIsGuesses {}
 
 fn main() -> u8 {
+  claim never uses files except [files.read, write]
+
   options = cli.read<Options>("uneaten") catch e { return cli.report(e) }
   write(options) catch e {
     return match e {
@@ -57,6 +59,14 @@ fn main() -> u8 {
 }
 
 fn write(options: Options) {
+  claim never uses files except [files.read, io.save_or_print]
+
+  // Nothing is saved or printed until that output has been found not to be the file of guesses.
+  claim before io.save_or_print(output, _) {
+    identical(output, options.out?.path())
+      and if options.pencil is some(file) { would_write_to(file, options.out) returned false }
+  }
+
   seed = options.seed else Random.below(1_000_000)
   past = history.simulate(seed, options.years)
   out = options.out?.path()

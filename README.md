@@ -61,6 +61,16 @@ With `a3 hurricane` and `b1 storm` in the file, the second command prints this, 
 
     Eaten 9, pencilled 1, given back 2, loose 6.
 
+For the nudge that a crossword gives, add `--initials`. Each loose word's gap then begins with its
+first letter, capital or small as it fell, and nothing else on the sheet changes:
+
+    Oct Sea Pen Row    a | A hurricane s______ the s__ to the r_____ and a s_____ |
+                       b | b____ came, late and s_____ like plums.                |
+
+A sheet is never written over your guesses. `--out` is refused if it names the file that `--pencil`
+reads, by any spelling or link, and so is `>> guesses.txt`. But beware of `> guesses.txt`, with
+which your shell empties the file before the program starts.
+
 The exit code is 2 for a bad option, year, name or guess, and 1 if the guesses can't be read or the
 sheet can't be saved. NOTES.md has the rules in full.
 
@@ -103,11 +113,18 @@ Of a sheet (src/puzzle.stet, src/sheet.stet and src/core.stet):
   back just when its eater was asked, or the herd that it walked with that year, or everyone.
 - In the layer that's drawn, those words are in their own gaps, as they fell. Every other gap has
   just as many underscores, and the uneaten words are unchanged.
+- With initials, and only then, the first of those underscores gives way to the first character of
+  the word that fell in that gap. That this is always a letter is only tested.
 - With no guesses and nobody asked, no word goes back.
 
 Those proofs begin once the guesses and names have been read, and end before the parts of the sheet
 are put together. Reading them, and whether a guess spells a word, are only tested. So are the marks,
 the lists of loose words and their eaters, and the printed tally.
+
+Of your guesses (src/main.stet):
+- With `--pencil`, no sheet is saved or printed until the check that its output isn't that file has
+  passed, and the program saves nothing else. That the check knows the file by any spelling, link or
+  redirect is only tested (test/guesses.sh).
 
 The compiler also checks that the simulation, the book and the sheet can't read the clock, a file or
 unseeded random numbers.
@@ -128,9 +145,10 @@ books back for generated seeds (src/book.tests), which also tests the layout.
 - The year that lost the most reads only "and then, slowly, the".
 
 A whole sheet is compared with one that's made by hand from the printed book, for generated seeds,
-guesses and names (src/sheet.tests). That also tests that its note is the book's. src/main.tests
-tests that a refusal prints no sheet and saves nothing, and test/books.sh that four books are just
-as they were before there were sheets.
+guesses and names, with and without initials (src/sheet.tests). That also tests that its note is the
+book's. src/main.tests tests that a refusal prints no sheet and saves nothing, test/books.sh that
+four books are just as they were before there were sheets, and test/plain_sheets.sh that 80 sheets
+are just as they were before there were initials.
 
 Also only tested: herds follow the freshest fall, lean years lose nothing, a seed always gives the
 same book, and the rules in NOTES.md for appetite, hunger, young, joining, dividing, strangers and

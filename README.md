@@ -122,9 +122,9 @@ are put together. Reading them, and whether a guess spells a word, are only test
 the lists of loose words and their eaters, and the printed tally.
 
 Of your guesses (src/main.stet):
-- With `--pencil`, no sheet is saved or printed until the check that its output isn't that file has
-  passed, and the program saves nothing else. That the check knows the file by any spelling, link or
-  redirect is only tested (test/guesses.sh).
+- With `--pencil`, nothing is saved until the check that the output isn't that file has passed.
+  That the check knows the file by any spelling or link, and stops a redirect too, is only tested
+  (test/guesses.sh).
 
 The compiler also checks that the simulation, the book and the sheet can't read the clock, a file or
 unseeded random numbers.

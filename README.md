@@ -67,9 +67,10 @@ first letter, capital or small as it fell, and nothing else on the sheet changes
     Oct Sea Pen Row    a | A hurricane s______ the s__ to the r_____ and a s_____ |
                        b | b____ came, late and s_____ like plums.                |
 
-A sheet is never written over your guesses. `--out` is refused if it names the file that `--pencil`
-reads, by any spelling or link, and so is `>> guesses.txt`. But beware of `> guesses.txt`, with
-which your shell empties the file before the program starts.
+To keep your guesses safe, `--out` is refused if it names the file that `--pencil` reads, by any
+spelling or link, and so is `>> guesses.txt`. It replaces any other file, even one whose guesses you
+pipe in. Beware too of `> guesses.txt`, with which your shell empties the file before the program
+starts.
 
 The exit code is 2 for a bad option, year, name or guess, and 1 if the guesses can't be read or the
 sheet can't be saved. NOTES.md has the rules in full.
@@ -82,22 +83,22 @@ Of the words (src/mud.stet and src/layer.stet):
 - A bite credits one uneaten word to one sea pig. No other word changes hands, and no word or fall
   is lost, moved or altered.
 - No word is eaten while a richer one of its fall is left, and a tasteless word is never eaten.
-- Every history has one whale fall, and nothing edible is left of it. That what's left reads "and
-  then, slowly, the" is only tested, and so is that herds walk or eat at all in the other years.
+- Every history has one whale fall, and nothing edible is left of it. Only tests show that it then
+  reads "and then, slowly, the", and that herds walk or eat at all in the other years.
 
 Of the herds (src/layer.stet, src/population.stet and src/history.stet):
 - Whoever ate a word was in a herd that walked to the ground where it fell, and was standing there.
 - In a year, a herd has one trail, and a sea pig is in at most one herd.
 - A herd walks one ground at a time, and always upcurrent. A step changes no other trail, and no
   herd's members.
-- A herd or a sea pig that has walked before wakes where it stopped the year before, even if the
-  sea pig has changed herds. Neither can miss a year and come back. Where a newborn, a new herd or
-  a stranger first wakes is only tested.
+- A herd or a sea pig starts each year where it stopped the year before, even if the sea pig has
+  changed herds. Neither can miss a year and come back. Where a newborn, a new herd or a stranger
+  starts its first year is only tested.
 - The current swings by at least a right angle each year.
 
 Of the book (src/core.stet, src/lives.stet and src/book.stet):
 - The core's lines have every word that fell, once each and in order. An uneaten word is drawn
-  unchanged, and an eaten one as just as many spaces.
+  unchanged, and an eaten one as a gap of the same width.
 - Each eaten word is listed once, on its eater's page and no other, under its year. No uneaten word
   is listed.
 - A listed word's line and column are those of its own gap, and no two in a year have the same.
@@ -109,22 +110,23 @@ is the last step, which hands each layer and page to the output.
 
 Of a sheet (src/puzzle.stet, src/sheet.stet and src/core.stet):
 - Every word that fell that year is exactly one of: still in the mud, pencilled, given back or loose.
-- An eaten word is pencilled just when the last guess in its gap spells it. Otherwise it's given
-  back just when its eater was asked, or the herd that it walked with that year, or everyone.
-- In the layer that's drawn, those words are in their own gaps, as they fell. Every other gap has
-  just as many underscores, and the uneaten words are unchanged.
-- With initials, and only then, the first of those underscores gives way to the first character of
-  the word that fell in that gap. That this is always a letter is only tested.
+- An eaten word is pencilled if the last guess in its gap is right. If not, it's given back if you
+  asked its eater, its eater's herd of that year, or `all`. Otherwise it's loose.
+- Pencilled and given words are drawn in their own gaps, as they fell. A loose word's gap is filled
+  with underscores, and the uneaten words are unchanged.
+- With initials, and only then, a loose word's gap shows that word's first character in place of
+  the first underscore. Only tests show that this is always a letter.
 - With no guesses and nobody asked, no word goes back.
 
-Those proofs begin once the guesses and names have been read, and end before the parts of the sheet
-are put together. Reading them, and whether a guess spells a word, are only tested. So are the marks,
-the lists of loose words and their eaters, and the printed tally.
+The steps around those proofs are only tested: reading your year, guesses, names and `--initials`
+and handing them to the sheet, comparing a guess with its word, and putting the sheet's parts
+together. So are the marks, the lists of loose words and their eaters, and the printed tally.
 
 Of your guesses (src/main.stet):
-- With `--pencil`, nothing is saved until the check that the output isn't that file has passed.
-  That the check knows the file by any spelling or link, and stops a redirect too, is only tested
-  (test/guesses.sh).
+- A sheet must never be written to the file that `--pencil` reads. It's proved only that the program
+  runs its check for this first, and writes no sheet unless the check passes. The check itself is
+  only tested, whether for the same name, another spelling, a link or a redirect (src/main.tests
+  and test/guesses.sh).
 
 The compiler also checks that the simulation, the book and the sheet can't read the clock, a file or
 unseeded random numbers.

@@ -584,3 +584,24 @@ test "missing guesses are still unreadable when --out names them too" with scena
     expect read_file("lost.txt") is none
   })
 }
+
+const guesses_kept = CommandResult {
+  exit_code: 2,
+  stderr: "uneaten: --out won't replace a file that begins with a guess, in case it's your guesses\n",
+}
+
+test "--out typed for --pencil leaves the guesses as they were" with scenarios {
+  with_tool(() => {
+    write_file("g", "\n  a3 hurricane\nb1 storm\n")
+    expect run_command("--seed 11 --sheet 39 --out g") == guesses_kept
+    expect read_file("g") == "\n  a3 hurricane\nb1 storm\n"
+  })
+}
+
+test "a book doesn't replace guesses, even if a later one is malformed" with scenarios {
+  with_tool(() => {
+    write_file("g", "a3 hurricane\nb1 bloom or storm\n")
+    expect run_command("--seed 11 --years 1 --out g") == guesses_kept
+    expect read_file("g") == "a3 hurricane\nb1 bloom or storm\n"
+  })
+}

@@ -27,6 +27,18 @@ is_refused --pencil /dev/stdin --out guesses.txt < guesses.txt
 is_refused --pencil guesses.txt --out /dev/stdout >> guesses.txt
 is_refused --pencil guesses.txt >> guesses.txt
 
+# Guesses that come through a pipe aren't replaced either.
+is_kept() {
+  code=0
+  "$PROGRAM" "$@" > printed.txt 2> error.txt || code=$?
+  [ "$code" -eq 2 ]
+  grep -q 'your guesses' error.txt
+  [ ! -s printed.txt ]
+  [ "$(cat guesses.txt)" = "a3 hurricane" ]
+}
+
+cat guesses.txt | is_kept --seed 11 --sheet 39 --pencil /dev/stdin --out guesses.txt
+
 # A link or a redirect to another file still works, and a device may be both read and written.
 ln -s sheet.txt elsewhere
 sheet --pencil soft --out elsewhere

@@ -1,5 +1,5 @@
 // These tests run the real main on a simulated machine.
-import server/scenarios { CommandResult, read_file, run_command, write_file }
+import server/scenarios { CommandResult, read_file, read_file_bytes, run_command, write_file }
 
 fn with_tool(scene: fn()) { scenarios.run(main, autostart: false, files: [], scene) }
 
@@ -603,5 +603,69 @@ test "a book doesn't replace guesses, even if a later one is malformed" with sce
     write_file("g", "a3 hurricane\nb1 bloom or storm\n")
     expect run_command("--seed 11 --years 1 --out g") == guesses_kept
     expect read_file("g") == "a3 hurricane\nb1 bloom or storm\n"
+  })
+}
+
+// A file's first line that isn't blank, and whether --pencil reads it as a guess.
+table FirstLine | bytes: [u8]                           | is_guess: Bool {
+  plain         | "a3 hurricane"                        | true
+  spaced        | " \tz007\u{a0}\u{3000}Marguerite’s, " | true
+  huge_column   | "b99999999999999999999 ox"            | true
+  capital       | "A3 hurricane"                        | false
+  no_word       | "a3"                                  | false
+  no_column     | "a hurricane"                         | false
+  two_words     | "a3 the hurricane"                    | false
+  title         | "WHAT THE HERD LEFT UNEATEN"          | false
+  not_utf8      | concat(["a3 caf", [0xe9]])            | false
+}
+
+table Blank | text: Str {
+  empty     | "\n"
+  windows   | " \t\r\n"
+  no_break  | "\u{a0}\n"
+  long      | "\u{3000}".repeat(4000) + "\n"
+}
+
+// What follows the first line.
+table Rest | bytes: [u8] {
+  nothing  | ""
+  line_end | "\r\n"
+  guess    | "\nb1 storm\n"
+  prose    | "\nor was it a storm?\n"
+  not_utf8 | concat(["\n", [0xff]])
+}
+
+table Command   | arguments: Str {
+  book          | "--seed 5 --years 2"
+  sheet         | "--seed 5 --years 2 --sheet 2"
+  hinted_sheet  | "--seed 5 --years 2 --sheet 2 --initials --ask all"
+  marked_sheet  | "--seed 5 --years 2 --sheet 2 --pencil other.txt"
+  second_pencil | "--seed 5 --years 2 --sheet 2 --pencil old.txt --pencil other.txt"
+}
+
+test "any command replaces a file just if it doesn't begin with a guess" (
+  has_byte_order_mark: Bool,
+  blanks: List<Blank>,
+  first: FirstLine,
+  rest: Rest,
+  command: Command,
+) with scenarios {
+  with_tool(() => {
+    mark = if has_byte_order_mark { "\u{feff}" } else { "" }
+    opening = concat([mark, blanks.map(blank => blank.text).join(""), first.bytes])
+    write_file("opening.txt", opening)
+    is_read = run_command("{Command.sheet.arguments} --pencil opening.txt").exit_code == 0
+    expect is_read == first.is_guess
+
+    before = concat([opening, rest.bytes])
+    write_file("old.txt", before)
+    write_file("other.txt", "a5 orcas\n")
+    result = run_command("{command.arguments} --out old.txt")
+    if first.is_guess {
+      expect result == guesses_kept and read_file_bytes("old.txt") == before
+    } else {
+      expect result == CommandResult {}
+      expect read_file("old.txt") == run_command(command.arguments).stdout
+    }
   })
 }

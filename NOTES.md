@@ -1,8 +1,9 @@
 # Notes
 
 ## Open questions
-- Should `--pencil guesses.txt >> guesses.txt` be refused? The ticket only names `--out`, and keeps
-  every other sheet, but this run would change the guesses. So it's refused in the same way.
+- Should `--out /dev/stdout >> g` be refused if `g` begins with a guess, and `--pencil` doesn't name
+  it? It would add to the file and not replace it. But `--out` reaches `g` through a link, so it's
+  refused like any other. A plain `>> g` isn't.
 
 ## Rules that must always hold
 1. Every fallen word is either still in the mud or credited to exactly one sea pig.
@@ -18,12 +19,16 @@
 9. A word only ever goes back into its own gap, and only when it was guessed or asked for.
 10. Every book stays exactly as it was before there were sheets.
 11. A letter shown in a gap is always the first letter of the word that fell there.
-12. No run changes the file of guesses.
+12. No run changes the file that `--pencil` reads, and saving never replaces a readable file that
+    begins with a guess.
 13. Without `--initials`, every sheet stays exactly as it was before there were initials, unless
     it's refused to keep rule 12.
 
 ## Other rules that a reader would notice
 - The command prints, unless `--out` names a file to save.
+- A file begins with a guess if `--pencil` would read its first non-blank line as one, even if the
+  rest is malformed or isn't UTF-8. An `--out` that does is refused with exit code 2, but only after
+  the options, the names and the guesses have passed, and before any attempt to save.
 - Every history, however short, has one greatest feast. One whale and one ship last the whole
   history, however long.
 - Only sea pigs have pages. A crab appears only in the notes and in its hosts' lives.
@@ -72,8 +77,8 @@
   punctuation. Their eaters are named once each, in the order of the lives. Both wrap at 79 columns.
 - `--out` may not name the file that `--pencil` reads, by any spelling, symbolic link or hard link.
   A terminal or a pipe keeps no guesses that could be lost, so it may be both. Nor is a sheet
-  printed into that file. But a shell's `>` empties it before the program starts, and errors go
-  wherever `2>>` sends them.
+  printed into that file. But a shell's `>` empties it before the program starts, and errors and
+  the help go wherever the shell sends them.
 - The exit code is 2 for `--sheet` without `--seed`, `--ask`, `--pencil` or `--initials` without
   `--sheet`, a year outside the core, an unknown or crab's name, an output that's the file of
   guesses, or a malformed guess. It's 1 if the guesses can't be read, or aren't UTF-8, and so for a

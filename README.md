@@ -28,8 +28,9 @@ The closing pages give each animal's life and the words it ate. Under Mungo it s
 
 Read it in a fixed-width font. There's no limit on the years, but the whole history is kept in
 memory: 100,000 years take about 4 seconds and 750 MB, and make a 200 MB book. The exit code is 1
-if the book can't be saved, and 2 for a bad option. A run that's stopped while it saves leaves the
-old file as it was, and a hidden `.saving~` file beside it.
+if the book can't be saved, and 2 for a bad option or an `--out` that holds guesses (see below). A
+run that's stopped while it saves leaves the old file as it was, and a hidden `.saving~` file beside
+it.
 
 ## Worksheets
 `--sheet` makes a puzzle of one year, in place of the book. It needs the core's `--seed`, and its
@@ -67,13 +68,17 @@ first letter, capital or small as it fell, and nothing else on the sheet changes
     Oct Sea Pen Row    a | A hurricane s______ the s__ to the r_____ and a s_____ |
                        b | b____ came, late and s_____ like plums.                |
 
-To keep your guesses safe, `--out` is refused if it names the file that `--pencil` reads, by any
-spelling or link, and so is `>> guesses.txt`. It replaces any other file, even one whose guesses you
-pipe in. Beware too of `> guesses.txt`, with which your shell empties the file before the program
-starts.
+To keep your guesses safe, `--out` won't replace an ordinary file whose first non-blank line is a
+guess, even through a link. That holds for books too. Only that line counts, and it's read just
+before the save starts. So a file of guesses is still replaced if it begins with a heading or a
+mistyped guess, or if it can't be read. A terminal or a pipe is written without being read.
 
-The exit code is 2 for a bad option, year, name or guess, and 1 if the guesses can't be read or the
-sheet can't be saved. NOTES.md has the rules in full.
+Whatever it holds, the file that `--pencil` reads is refused as `--out`, by any spelling or link,
+and so is `>> guesses.txt`. But beware of `> guesses.txt`, with which your shell empties the file
+before the program starts.
+
+The exit code is 2 for a bad option, year, name or guess, or an output that's refused, and 1 if the
+guesses can't be read or the sheet can't be saved. NOTES.md has the rules in full.
 
 ## What's proved
 These hold for every seed and number of years, in any run that finishes. It isn't proved that a run
@@ -127,6 +132,9 @@ Of your guesses (src/main.stet):
   runs its check for this first, and writes no sheet unless the check passes. The check itself is
   only tested, whether for the same name, another spelling, a link or a redirect (src/main.tests
   and test/guesses.sh).
+- Saving must never replace a readable file that begins with a guess. Here too it's proved only that
+  no book or sheet is saved unless the check has passed. Reading the file and judging its first line
+  are only tested, on generated files (src/main.tests and src/pencil.tests) and through real links.
 
 The compiler also checks that the simulation, the book and the sheet can't read the clock, a file or
 unseeded random numbers.

@@ -35,6 +35,7 @@ Options is cli.Cli {
 }
 
 type OutputIsGuesses {}
+type OutputBeginsWithGuess {}
 
 fn main() -> u8 {
   claim never uses files except [files.read, write]
@@ -50,6 +51,10 @@ fn main() -> u8 {
       OutputIsGuesses(_) => io.report(
         2,
         "uneaten: neither --out nor a redirect may write to the file that --pencil reads",
+      )
+      OutputBeginsWithGuess(_) => io.report(
+        2,
+        "uneaten: --out won't replace a file that begins with a guess, in case it's your guesses",
       )
       io.Error(reason) => io.report(1, "uneaten: {reason}")
     }
@@ -67,16 +72,20 @@ fn write(options: Options) {
       and if options.pencil is some(file) { would_write_to(file, options.out) returned false }
   }
 
+  // Nor is a book or a sheet saved until the old file has been found not to begin with a guess.
+  claim before io.save_or_print(_, _) {
+    if options.out is some(file) { holds_guesses(file) returned false }
+  }
+
   seed = options.seed else Random.below(1_000_000)
   past = history.simulate(seed, options.years)
-  out = options.out?.path()
-  if options.sheet is some(year) {
-    // The sheet is made before the output is opened, so that a refusal leaves nothing behind.
-    page = make_sheet(past, year, options)
-    io.save_or_print(out, add => add(page))
-  } else {
-    io.save_or_print(out, add => book.write(past, add))
-  }
+
+  // The sheet is made first, so that its refusals come first and leave nothing behind.
+  page: Text? = if options.sheet is some(year) { make_sheet(past, year, options) } else { none }
+  if options.out is some(file) and holds_guesses(file) { fail OutputBeginsWithGuess {} }
+  io.save_or_print(options.out?.path(), add => {
+    if page is some(text) { add(text) } else { book.write(past, add) }
+  })
 }
 
 fn make_sheet(past: History, year: Int, options: Options) -> Text {
@@ -94,4 +103,28 @@ fn read_guesses(file: cli.File, out: cli.File?) -> List<Guess> {
 fn would_write_to(file: cli.File, out: cli.File?) -> Bool {
   output: Path = out?.path() else "/dev/stdout"  // A shell may have sent that to the file.
   io.stat(file.path())?.kind == :file and io.is_same_file(file.path(), output)
+}
+
+// Only an ordinary file is read, since reading a terminal or a pipe would wait, or use up its
+// input. One that can't be read is left to the save, which replaces it or says why it can't.
+fn holds_guesses(file: cli.File) -> Bool {
+  {
+    io.stat(file.path())?.kind == :file and begins_with_guess(io.open(file.path()))
+  } catch io.Error(_) {
+    false
+  }
+}
+
+// Reads twice as much each time, until it can tell.
+fn begins_with_guess(file: io.File) -> Bool {
+  var wanted: Size = 4096
+  loop {
+    var start = List<u8>()
+    file.read_with(max_bytes: wanted, chunk => start.extend(chunk))
+    if pencil.begins_with_guess(start, is_whole: start.size < wanted) is some(answer) {
+      return answer
+    }
+
+    wanted *= 2
+  }
 }

@@ -1,4 +1,5 @@
 // These tests run the real main on a simulated machine.
+import file_details
 import server/scenarios { CommandResult, read_file, read_file_bytes, run_command, write_file }
 
 fn with_tool(scene: fn()) { scenarios.run(main, autostart: false, files: [], scene) }
@@ -46,15 +47,18 @@ test "a bad number is refused" with scenarios {
 
 fn printing(page: Str) -> CommandResult { CommandResult { stdout: page + "\n" } }
 
-// A refusal gives its reason, prints no sheet and saves nothing.
+// A refusal gives its own reason, even if --out begins with a guess. It prints no sheet and saves
+// nothing.
 fn expect_refusal(arguments: Str, exit_code: u8, reason: Str) {
   write_file("old.txt", "as it was")
-  for out in ["", " --out old.txt", " --out new.txt"] {
+  write_file("kept.txt", "a3 hurricane")
+  for out in ["", " --out old.txt", " --out new.txt", " --out kept.txt"] {
     expect run_command(arguments + out)
       == CommandResult { exit_code, stderr: "uneaten: {reason}\n" }
   }
 
   expect read_file("old.txt") == "as it was" and read_file("new.txt") is none
+  expect read_file("kept.txt") == "a3 hurricane"
 }
 
 test "a fresh sheet has underscores in every gap, and lists the loose words" with scenarios {
@@ -566,13 +570,21 @@ test "--out can't be the file of guesses, however it's spelled and whatever it h
   })
 }
 
-test "--out may be a new file, or a copy of the guesses" with scenarios {
+test "--out may be a new file, a blank one or an earlier sheet, but not a copy of the guesses"
+    with scenarios {
   with_tool(() => {
     for name in ["guesses.txt", "copy.txt"] { write_file(name, "a3 hurricane\n") }
     command = "--seed 11 --sheet 39 --pencil guesses.txt"
-    out = each("new.txt", "copy.txt")
-    expect run_command("{command} --out {out}") == CommandResult {}
-    expect read_file(out) == run_command(command).stdout
+    write_file("empty.txt", "")
+    write_file("blank.txt", "\n \n")
+    write_file("sheet.txt", run_command("{command} --initials").stdout)
+    for out in ["new.txt", "empty.txt", "blank.txt", "sheet.txt"] {
+      expect run_command("{command} --out {out}") == CommandResult {}
+      expect read_file(out) == run_command(command).stdout
+    }
+
+    expect run_command("{command} --out copy.txt") == guesses_kept
+    expect read_file("copy.txt") == "a3 hurricane\n"
     expect read_file("guesses.txt") == "a3 hurricane\n"
   })
 }
@@ -667,5 +679,15 @@ test "any command replaces a file just if it doesn't begin with a guess" (
       expect result == CommandResult {}
       expect read_file("old.txt") == run_command(command.arguments).stdout
     }
+  })
+}
+
+test "a file that can't be read is replaced, whatever it holds" with scenarios {
+  with_tool(() => {
+    write_file("g", "a3 hurricane\n")
+    file_details.chmod("g", 0o200)
+    expect run_command("--seed 11 --sheet 39 --pencil g").exit_code == 1
+    expect run_command("--seed 11 --sheet 39 --out g") == CommandResult {}
+    expect read_file("g") == run_command("--seed 11 --sheet 39").stdout
   })
 }

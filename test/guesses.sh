@@ -27,7 +27,6 @@ is_refused --pencil /dev/stdin --out guesses.txt < guesses.txt
 is_refused --pencil guesses.txt --out /dev/stdout >> guesses.txt
 is_refused --pencil guesses.txt >> guesses.txt
 
-# Guesses that come through a pipe aren't replaced either.
 is_kept() {
   code=0
   "$PROGRAM" "$@" > printed.txt 2> error.txt || code=$?
@@ -37,7 +36,28 @@ is_kept() {
   [ "$(cat guesses.txt)" = "a3 hurricane" ]
 }
 
+# Guesses that come through a pipe aren't replaced either.
 cat guesses.txt | is_kept --seed 11 --sheet 39 --pencil /dev/stdin --out guesses.txt
+
+# Nor are they when --pencil isn't given, by any name or link, for a sheet or a book.
+for name in "$PWD/guesses.txt" below/../guesses.txt hard soft below/softer here/guesses.txt; do
+  is_kept --seed 11 --sheet 39 --out "$name"
+  is_kept --out "$name"
+done
+
+# A guess is found after any number of blank lines, and a huge line isn't read to its end.
+{ yes '' | head -n 5000000; echo 'a3 hurricane'; } > late.txt
+is_kept --out late.txt
+truncate -s 100G huge.txt
+sheet --out huge.txt
+sheet | cmp - huge.txt
+
+# A named pipe is written without being read.
+mkfifo pipe
+timeout 60 cat pipe > piped.txt &
+sheet --out pipe
+wait
+sheet | cmp - piped.txt
 
 # A link or a redirect to another file still works, and a device may be both read and written.
 ln -s sheet.txt elsewhere

@@ -691,3 +691,25 @@ test "a file that can't be read is replaced, whatever it holds" with scenarios {
     expect read_file("g") == run_command("--seed 11 --sheet 39").stdout
   })
 }
+
+test "--initials doesn't give away a word of one letter" with scenarios {
+  with_tool(() => {
+    write_file("g", "b29 a\nc38 I\n")
+    parts = run_command("--seed 3 --years 3 --sheet 3 --initials --pencil g").stdout
+      .split_text("\n\n")
+      .list()
+    expect parts[1].lines()[1..9] == [
+      "Mar Long Ooze      a | A__ t___ w_____ h__ f_____ s___ a_ h__ p____ l______   |",
+      "                   b | h__ b_ t____ t_ b_______ O_ a b_____ c___ m______ s__  |",
+      "                   c | a____ t___ t_ s____ T___ s_____ i_ _ r___ u____ h__    |",
+      "                   d | l___ s____ h__ b____ a___ a_ _ s_____ w___ p______     |",
+      "                   e | r_______ and then, slowly, the o_____ w____ a_____     |",
+      "                   f | H_______ b____ h__ l______ d____ t_____ w___ h__       |",
+      "                   g | n_____ y____ o_ k_____ f____ b______ o_ g_____ o___ _  |",
+      "                   h | h____ a_ b__ a_ _ b____ e____ s___ s__ k____           |",
+    ]
+    expect parts[2].lines() == ["b29 a: right, eaten by Petunia", "c38 I: wrong"]
+    expect parts[3].lines()[1] == "   1: a a a a"
+    expect parts[4] == "Eaten 74, pencilled 1, given back 0, loose 73.\n"
+  })
+}

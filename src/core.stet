@@ -188,6 +188,15 @@ fn filled_lines(layer: Layer, restored: [Credit], with_initials: Bool) -> List<L
     line.is_filling_of(lay_out(layer)[index], index, restored, with_initials)
   }
 
+  // Whatever hints it has, a loose word is never drawn whole: its gap has an underscore.
+  claim every index, fallen in lay_out(layer) {
+    every at, word in fallen.words {
+      if word.eater is not none and not has_address(restored, index, fallen.column_of(at)) {
+        result[index].words[at].text.bytes.has('_')
+      }
+    }
+  }
+
   var lines = lay_out(layer)
   for index, edit line in lines { line.fill(index, restored, with_initials) }
   lines

@@ -24,10 +24,12 @@ pub table Month | title: Str {
 // `trail` is the position of the eater's herd among that year's trails.
 pub data Eater { pig: PigId, trail: Size }
 
+// ASCII, with any punctuation. It's never empty, so a gap always has room for a mark.
+pub type WordText = Text where it.size > 0
+
 // A word keeps its text when it's eaten, and has room for just one eater. The core and the lives
 // are both printed from this record, so there's no second ledger to keep in step with it.
-// The text is ASCII, and includes any punctuation.
-pub data Word { text: Text, richness: Richness, eater: Eater? = none }
+pub data Word { text: WordText, richness: Richness, eater: Eater? = none }
 
 pub fn Word.is_food(self) -> Bool { @eater is none and @richness > 0 }
 

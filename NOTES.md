@@ -18,7 +18,8 @@
    back or loose.
 9. A word only ever goes back into its own gap, and only when it was guessed or asked for.
 10. Every book stays exactly as it was before there were sheets.
-11. A letter shown in a gap is always the first letter of the word that fell there.
+11. A letter shown in a gap is always the first letter of the word that fell there. A loose word is
+    never drawn whole: its gap always has an underscore.
 12. No run changes the file that `--pencil` reads, and saving never replaces a readable file that
     begins with a guess.
 13. Without `--initials`, every sheet stays exactly as it was before there were initials, unless
@@ -60,7 +61,7 @@
 - The layer and note are the book's, but pencilled and given words are back as they really fell, and
   a loose word's gap is filled with underscores. A word both guessed and given is pencilled.
 - With `--initials`, a loose word's gap has its first letter, as it fell, in place of the first
-  underscore, even after a wrong guess. A word of one letter then shows whole, but is still loose.
+  underscore, even after a wrong guess. A word of one letter shows as `_`.
 - A guess is an address (a small letter and digits) and one word. Blank lines and spare whitespace
   are skipped, but a blank line still counts toward the number of a malformed one.
 - An address may point at any mark of a gap. Any other, however large its number, has no gap there.

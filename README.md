@@ -63,7 +63,8 @@ With `a3 hurricane` and `b1 storm` in the file, the second command prints this, 
     Eaten 9, pencilled 1, given back 2, loose 6.
 
 For the nudge that a crossword gives, add `--initials`. Each loose word's gap then begins with its
-first letter, capital or small as it fell, and nothing else on the sheet changes:
+first letter, capital or small as it fell, but a word of one letter stays `_`. Nothing else on the
+sheet changes:
 
     Oct Sea Pen Row    a | A hurricane s______ the s__ to the r_____ and a s_____ |
                        b | b____ came, late and s_____ like plums.                |
@@ -120,7 +121,9 @@ Of a sheet (src/puzzle.stet, src/sheet.stet and src/core.stet):
 - Pencilled and given words are drawn in their own gaps, as they fell. A loose word's gap is filled
   with underscores, and the uneaten words are unchanged.
 - With initials, and only then, a loose word's gap shows that word's first character in place of
-  the first underscore. Only tests show that this is always a letter.
+  the first underscore, unless that's the whole word. Only tests show that this is always a letter.
+- A loose word is never drawn whole: its gap always has an underscore. Only tests show that no word
+  has an underscore of its own.
 - With no guesses and nobody asked, no word goes back.
 
 The steps around those proofs are only tested: reading your year, guesses, names and `--initials`

@@ -165,7 +165,8 @@ pub fn credits(layer: Layer) -> List<Credit> {
 }
 
 // Draws a layer for a worksheet. The `restored` words are back in their gaps, and the other gaps
-// are filled with underscores. With initials, those begin with their word's first letter instead.
+// are filled with underscores. With initials, those that are wider than one mark begin with their
+// word's first letter instead.
 pub fn draw_filled(
   year_number: Int,
   layer: Layer,
@@ -203,7 +204,8 @@ fn filled_lines(layer: Layer, restored: [Credit], with_initials: Bool) -> List<L
 }
 
 // Each place on the line shows the word that fell there, if that's uneaten or its address is among
-// the restored, and otherwise just as many underscores, but for that word's own initial.
+// the restored, and otherwise just as many underscores, but for the initial of a word that has
+// more than one character.
 spec fn Line.is_filling_of(
   self,
   fallen: Line,
@@ -227,7 +229,8 @@ spec fn shows(drawn: Word, fallen: Word, is_restored: Bool, with_initials: Bool)
       drawn.text == fallen.text
     } else {
       every at, byte in drawn.text.bytes {
-        byte == if with_initials and at == 0 { fallen.text[0] } else { '_' }
+        byte
+          == if with_initials and at == 0 and fallen.text.size > 1 { fallen.text[0] } else { '_' }
       }
     }
 }
@@ -248,7 +251,9 @@ fn Line.fill(edit self, index: Size, restored: [Credit], with_initials: Bool) {
   }
 }
 
-// What stands in a loose word's gap: ______ for "plums.", or p_____ with initials.
+// What stands in a loose word's gap: ______ for "plums.", or p_____ with initials. A word of one
+// letter has no initial, since that would be all of it.
 fn blank(word: Str, with_initials: Bool) -> Text {
-  if with_initials { word[..1] + "_".repeat(word.size - 1) } else { "_".repeat(word.size) }
+  has_initial = with_initials and word.size > 1
+  if has_initial { word[..1] + "_".repeat(word.size - 1) } else { "_".repeat(word.size) }
 }

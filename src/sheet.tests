@@ -100,7 +100,7 @@ fn by_hand(
     expect drawing[start..end].is_blank()
     filling = if loose.has(hole) { "_".repeat(hole.word.size) } else { hole.word }
     drawing = drawing[..start] + filling + drawing[end..]
-    if with_initials and loose.has(hole) {
+    if with_initials and loose.has(hole) and hole.word.bytes.count(byte => byte.is_letter()) > 1 {
       letter = hole.word.bytes.first_where(byte => byte.is_letter()) else panic("it has no letter")
       drawing = drawing[..start] + "{Char(letter)}" + drawing[start + 1..]
     }

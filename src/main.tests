@@ -713,3 +713,20 @@ test "--initials doesn't give away a word of one letter" with scenarios {
     expect parts[4] == "Eaten 74, pencilled 1, given back 0, loose 73.\n"
   })
 }
+
+test "a guess with a curly apostrophe is right, and one with none is wrong" with scenarios {
+  with_tool(() => {
+    command = "--seed 11 --sheet 26 --pencil g"
+    write_file("g", "d30 Marguerite’s\nd11 whale’s\n")
+    curled = run_command(command).stdout
+    expect curled.contains("d | The _____ ______ are _______ Marguerite's _____ with   |\n")
+    expect curled.contains("\n\nd30 Marguerite’s: right, eaten by Mabel\nd11 whale’s: wrong\n\n")
+    expect curled.ends_with("Eaten 13, pencilled 1, given back 0, loose 12.\n")
+
+    write_file("g", "d30 Marguerites\n")
+    bare = run_command(command).stdout
+    expect bare.contains("d | The _____ ______ are _______ ____________ _____ with   |\n")
+    expect bare.contains("\n\nd30 Marguerites: wrong\n\n")
+    expect bare.ends_with("Eaten 13, pencilled 0, given back 0, loose 13.\n")
+  })
+}

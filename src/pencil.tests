@@ -81,3 +81,29 @@ test "a line is judged when it ends, or as soon as it can't be a guess" {
   expect begins_with_guess(each("\u{0}", "WHAT", "a3x", "a3 ox o"), is_whole: false) == false
   expect begins_with_guess([0xff, 0xff], is_whole: false) == false
 }
+
+// A character of a word, and the ways to type it.
+table Key    | fallen: Str | ways: Str {
+  small      | "s"         | "sS"
+  capital    | "M"         | "mM"
+  apostrophe | "'"         | "'’‘"
+  hyphen     | "-"         | "-"
+}
+
+data Stroke { key: Key, way: u8 }
+
+fn Stroke.typed(self) -> Text {
+  ways = @key.ways.char_list()
+  "{ways[@way % ways.size]}"
+}
+
+test "a word is right however each character is typed, and wrong if one is left out" (
+  strokes: List<Stroke>,
+) {
+  fallen = "o" + strokes.map(stroke => stroke.key.fallen).join("")
+  typed = strokes.map(stroke => stroke.typed())
+  expect guess("a1 o{typed.join("")}").spells(fallen)
+  for at in 0..typed.size {
+    expect not guess("a1 o{typed[..at].join("")}{typed[at + 1..].join("")}").spells(fallen)
+  }
+}

@@ -68,8 +68,8 @@
 - Of several guesses in one gap, only the last counts, even if an earlier one was right. It's marked
   in its own place in the order. Every guess outside a gap is marked.
 - A guess is right if it's that gap's word, ignoring capitals and closing commas or full stops on
-  either. A mark has the word as it was written, and the address where the gap starts, or else the
-  address as it was written.
+  either, and counting `’` and `‘` as `'`. A mark has the word as it was written, and the address
+  where the gap starts, or else the address as it was written.
 - A sea pig gives back what it ate that year, and a herd what was eaten by whoever walked with it
   that year, whatever became of them at its end. Any sea pig or herd of the core may be asked.
 - Capitals, and spaces around a name, are ignored, even in `all`. An empty name is an unknown one.

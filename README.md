@@ -40,9 +40,10 @@ it.
     tmp/uneaten --seed 11 --sheet 39 --pencil guesses.txt --ask Tuppence
 
 `--pencil` reads your guesses, one to a line, as in `a3 hurricane`. The address may point at any
-mark of a gap, and only the last guess in a gap counts. Capitals and closing commas or full stops
-don't matter. When you're stuck, `--ask` takes the names of sea pigs or herds, separated by commas,
-and they give back what they ate that year. `--ask all` gives back everything.
+mark of a gap, and only the last guess in a gap counts. In the word, capitals and closing commas or
+full stops don't matter. An apostrophe may be straight or curly, but can't be left out. When you're
+stuck, `--ask` takes the names of sea pigs or herds, separated by commas, and they give back what
+they ate that year. `--ask all` gives back everything.
 
 With `a3 hurricane` and `b1 storm` in the file, the second command prints this, in part:
 

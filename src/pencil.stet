@@ -61,5 +61,6 @@ pub fn Guess.points_into(self, gap: Credit) -> Bool {
 const closing_marks = ascii_set(",.")
 
 pub fn Guess.spells(self, fallen: Str) -> Bool {
-  @word.trim_end_chars(closing_marks).equals_no_case_ascii(fallen.trim_end_chars(closing_marks))
+  typed = @word.replace("’", "'").replace("‘", "'")  // Some editors curl an apostrophe unasked.
+  typed.trim_end_chars(closing_marks).equals_no_case_ascii(fallen.trim_end_chars(closing_marks))
 }

@@ -40,7 +40,7 @@ test "an address may point at any mark of a gap, and at nothing beside it" {
   }
 }
 
-test "capitals and closing commas or full stops are ignored on either side, and nothing else is" {
+test "capitals and closing commas or full stops are ignored on either side, but not other marks" {
   fallen = each("mate's", "Mate's", "mate's,", "mate's.")
   for word in ["mate's", "MATE'S", "mate's,", "mate's.,."] {
     expect guess("a1 {word}").spells(fallen)

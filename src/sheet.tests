@@ -32,7 +32,11 @@ fn Scribble.is_in(self, hole: Hole) -> Bool {
 }
 
 fn bare(word: Str) -> Text {
-  var letters = word.upper_ascii()
+  var letters = ""
+  for char in word.upper_ascii().chars {
+    letters.push_char(if char is '’' | '‘' { '\'' } else { char })
+  }
+
   while letters.ends_with(",") or letters.ends_with(".") { _ = letters.pop() }
   letters
 }
@@ -116,7 +120,7 @@ fn by_hand(
 }
 
 type Span = Int where 1 <= it <= 12
-type Spelling = exact | capitals | no_stop | more_stops | next_gaps_word
+type Spelling = exact | capitals | no_stop | more_stops | curled | next_gaps_word
 
 // A guess is aimed at a gap, or at the mark just before or after it.
 data Attempt { gap: u8, mark: u8, spelling: Spelling }
@@ -131,6 +135,7 @@ fn Attempt.scribble(self, holes: [Hole]) -> Scribble {
     :capitals => hole.word.upper_ascii()
     :no_stop => bare(hole.word).lower_ascii()
     :more_stops => hole.word + ".,"
+    :curled => hole.word.replace("'", "’")
     :next_gaps_word => holes[(Int(@gap) + 1) % holes.size].word
   }
 

@@ -730,3 +730,16 @@ test "a guess with a curly apostrophe is right, and one with none is wrong" with
     expect bare.ends_with("Eaten 13, pencilled 0, given back 0, loose 13.\n")
   })
 }
+
+test "a note tells a herd's meals in the order of its walk" with scenarios {
+  with_tool(() => {
+    expect run_command(each("--seed 5", "--seed 5 --sheet 38")).stdout.contains("""
+      The Footstool herd, six in all, made its way from Last Ripple by way of
+          Lily Stand to Sunday Flats. It ate four words at Lily Stand and two words
+          at Sunday Flats. The crab Clip outgrew Gladys, and left sideways.
+        - The Trivet herd, three strong, toiled from Last Ripple by way of Lily Stand
+          to Sunday Flats. It ate two words at Lily Stand and one word at Sunday
+          Flats. Vetch died quietly of age.
+      """)
+  })
+}

@@ -135,10 +135,15 @@ fn check_meals(reading: Reading, reports: Reports) {
   var noted = Map<(Int, Text, Text), Int>()
   for (year, herd), report in reports {
     if not report.text.contains("It ate ") { continue }
+    var told = List<Text>()
     for helping in between(report.text, "It ate ", ".").replace(" and ", ", ").split_text(", ") {
-      count = helping.cut(' ').0
-      noted[(year, herd, between(helping, " at ", "."))] = amount(count)
+      ground = between(helping, " at ", ".")
+      noted[(year, herd, ground)] = amount(helping.cut(' ').0)
+      told.push(ground)
     }
+
+    // Each meal is told once, in the order of the walk.
+    expect told == report.route.filter(ground => eaten.has((year, herd, ground)))
   }
 
   expect noted == eaten

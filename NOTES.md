@@ -17,13 +17,11 @@
 8. On a sheet, every word that fell that year is exactly one of: still in the mud, pencilled, given
    back or loose.
 9. A word only ever goes back into its own gap, and only when it was guessed or asked for.
-10. Every book stays exactly as it was before there were sheets.
+10. Every book and sheet stays exactly as it is, unless a ticket asks for the change.
 11. A letter shown in a gap is always the first letter of the word that fell there. A loose word is
     never drawn whole: its gap always has an underscore.
 12. No run changes the file that `--pencil` reads, and saving never replaces a readable file that
     begins with a guess.
-13. Without `--initials`, every sheet stays exactly as it was before there were initials, unless
-    it's refused to keep rule 12.
 
 ## Other rules that a reader would notice
 - The command prints, unless `--out` names a file to save.
@@ -43,6 +41,7 @@
   oil makes the small words edible.
 - A sea pig eats one or two words a year at most, except at the greatest feast.
 - Punctuation is part of its word, and is eaten with it.
+- A note tells a herd's meals in the order of its walk.
 - Births, deaths, crabs, joinings and divisions happen at the year's end, where the herd stopped.
 - Only a sea pig that ate this year has young, and more words make that likelier. One that has gone
   four years running without a word may die of hunger, and none walks for more than 16 years.

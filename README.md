@@ -153,7 +153,7 @@ books back for generated seeds (src/book.tests), which also tests the layout.
 - The words in the lives fill every gap exactly once, and give back all that fell.
 - The book gives the currents, falls, routes and eaters that the simulation recorded.
 - The notes, the lives and the core agree on where each herd walked, ate and divided, when it was
-  among the whale's bones, and how many words remain.
+  among the whale's bones, and how many words remain. Meals are told in the order of the walk.
 - A census that's kept from the notes gives each herd's size, and each life's parent, children,
   herds, crabs, distance and death. A habit that speaks of eating or of company is borne out by it.
 - The year that lost the most reads only "and then, slowly, the".
@@ -161,8 +161,7 @@ books back for generated seeds (src/book.tests), which also tests the layout.
 A whole sheet is compared with one that's made by hand from the printed book, for generated seeds,
 guesses and names, with and without initials (src/sheet.tests). That also tests that its note is the
 book's. src/main.tests tests that a refusal prints no sheet and saves nothing, test/books.sh that
-four books are just as they were before there were sheets, and test/plain_sheets.sh that 80 sheets
-are just as they were before there were initials.
+four books don't change from one version to the next, and test/plain_sheets.sh that 80 sheets don't.
 
 Also only tested: herds follow the freshest fall, lean years lose nothing, a seed always gives the
 same book, and the rules in NOTES.md for appetite, hunger, young, joining, dividing, strangers and

@@ -137,6 +137,7 @@ fn travels(herd: Str, trail: Trail, is_arriving: Bool) -> Text {
   "{subject} [trudged|plodded|walked|made its way|tiptoed|toiled|ambled] from {way}."
 }
 
+// Tells the meals in the order of the walk, which is always upcurrent and so repeats no ground.
 fn meals(layer: Layer, trail: Size) -> Text? {
   var words_at = Map<Place, Int>()
   for fall in layer.falls {
@@ -146,7 +147,9 @@ fn meals(layer: Layer, trail: Size) -> Text? {
   }
 
   if words_at.is_empty() { return none }
-  helpings = words_at.map((place, count) => "{counted(count, "word")} at {place.name()}")
+  helpings = layer.trails[trail].path
+    .filter(place => words_at.has(place))
+    .map(place => "{counted(words_at[place], "word")} at {place.name()}")
   "It ate {listed(helpings)}."
 }
 

@@ -130,8 +130,8 @@ test "the title gives the seed and the number of years" {
     == "Core no. 9, being 3 years of the deep seabed"
 }
 
-fn story_of(name: Str, seed: Int) -> Text {
-  lives = read_book(printed(history.simulate(seed, 40))).lives
+fn story_of(name: Str, seed: Int, years: Int = 40) -> Text {
+  lives = read_book(printed(history.simulate(seed, years))).lives
   lives.first_where(life => life.name == name)?.story else panic("there's no {name}")
 }
 
@@ -151,4 +151,11 @@ test "a sea pig that led a herd, or walked alone, isn't said to have only follow
 test "only a sea pig that walked in company has a habit that needs it" {
   expect story_of("SILAS", 803).contains("Had no peculiarities")  // His one step was taken alone.
   expect story_of("PETUNIA", 8).contains("Was often last")
+}
+
+test "a sea pig that only ever walked in a pair didn't like to be in the middle" {
+  expect story_of("TRIFLE", 131).contains("Had no peculiarities")
+
+  // Cuthbert stood still in a herd of five, and then walked in a pair.
+  expect story_of("CUTHBERT", 2056, years: 6).contains("Had no peculiarities")
 }

@@ -10,6 +10,7 @@ data Animal {
   children: List<Text> = [],
   steps: Int = 0,
   steps_alone: Int = 0,
+  steps_in_pair: Int = 0,
   ending: Text? = none,
 }
 
@@ -75,6 +76,7 @@ fn Census.read_travels(edit self, travels: Str, year: Int, reading: Reading) -> 
   for name in @herds[herd] {
     @animals[name].steps += route.size - 1
     if herd_size(travels) == 1 { @animals[name].steps_alone += route.size - 1 }
+    if herd_size(travels) == 2 { @animals[name].steps_in_pair += route.size - 1 }
   }
 
   Scene { herd, occasion: "at {route[route.size - 1]} in year {year}" }
@@ -188,6 +190,10 @@ fn check_habit(habit: Str, animal: Animal, life: PrintedLife) {
 
   if mentions(habit, ["others", " last", "middle", "nearest", "straggler", "herd"]) {
     expect animal.steps > animal.steps_alone
+  }
+
+  if mentions(habit, ["middle", "between"]) {
+    expect animal.steps > animal.steps_alone + animal.steps_in_pair
   }
 
   // It may come to lead or to walk alone, and a herdmate may have the same habit.

@@ -1,4 +1,6 @@
+import ./layer { Layer }
 import ./mud { Word }
+import ./seabed { Place }
 
 fn credit(address: Str, text: Str, richness: Int) -> Credit {
   column = address[1..].to_int() else panic("not an address")
@@ -47,4 +49,43 @@ test "a habit is told once the life bears it out, and not before" {
   expect leaner.story().starts_with("  Had no peculiarities")
   leaner.has_walked_in_company = true
   expect leaner.story().starts_with("  Leaned on whoever was nearest.")
+}
+
+// The smallest herd in which a habit could be seen, going by its words.
+fn herd_needed(habit: Habit) -> Int {
+  if habit.text.contains("middle") { return 3 }
+  if ["others", " last", "nearest", "straggler"].any(sign => habit.text.contains(sign)) {
+    2
+  } else {
+    1
+  }
+}
+
+type HerdSize = Int where 1 <= it <= 7
+
+// A year in a life: the size of its herd, and whether that crossed a ground.
+data Outing { size: HerdSize, has_walked: Bool }
+
+fn Outing.year(self) -> Year {
+  var layer = Layer(:north)
+  layer.start_trail(0, List.filled_by(@size, pig => PigId(pig)), Place { east: 0, south: 1 })
+  if @has_walked { layer.walk(0, Place { east: 0, south: 0 }) }
+  Year { number: 1, weather: :lean, layer, events: [] }
+}
+
+// A history seldom has a life that doesn't suit its habit, so this makes up the years.
+test "whichever habit a sea pig is dealt, it's told just if its travels bear it out" (
+  outings: List<Outing>,
+) {
+  walks = outings.filter(outing => outing.has_walked)
+  for habit in Habit.all.filter(habit => habit != :ordinary) {
+    var lives = List.filled(7, Life { name: "Moll", habit })
+    lives[0].add_credit(1, credit("a1", "ox", 9))
+    for outing in outings { add_deeds(edit lives, outing.year(), Roll {}) }
+
+    is_borne_out = walks.any(walk => walk.size >= herd_needed(habit))
+    story = lives[0].story().words().list().join(" ")
+    expect story.contains(habit.text) == is_borne_out
+    expect story.contains("Had no peculiarities") == (not is_borne_out and not walks.is_empty())
+  }
 }

@@ -49,7 +49,8 @@
   room. When fewer than three herds are left, strangers walk in at the downcurrent edge.
 - A herd that ends a later year on the ground where the whale fell is noted as among her bones.
 - A sea pig that has walked has one habit. If the habit needs a meal or company that it never had,
-  its life says instead that it had no peculiarities.
+  its life says instead that it had no peculiarities. Company only counts in a year when the herd
+  crossed a ground, by the size that the note gives. Liking the middle takes three or more.
 - No name is used twice. When a list runs out, it starts again with a number, as in Tansy-2.
 - The number of years is part of what chooses a history, so a longer core with the same seed isn't
   a continuation of a shorter one.

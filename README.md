@@ -156,6 +156,7 @@ books back for generated seeds (src/book.tests), which also tests the layout.
   among the whale's bones, and how many words remain. Meals are told in the order of the walk.
 - A census that's kept from the notes gives each herd's size, and each life's parent, children,
   herds, crabs, distance and death. A habit that speaks of eating or of company is borne out by it.
+  src/lives.tests also tries every habit on made-up years, in herds of each size.
 - The year that lost the most reads only "and then, slowly, the".
 
 A whole sheet is compared with one that's made by hand from the printed book, for generated seeds,

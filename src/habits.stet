@@ -1,7 +1,8 @@
 // The small peculiarities that the surveyor remembers a sea pig by.
 
-// What a habit takes for granted: that the sea pig ate a word, or that it walked with another.
-pub type Premise = nothing | meal | company
+// What a habit takes for granted: that the sea pig ate a word, that it walked with another, or that
+// it walked with at least two others.
+pub type Premise = nothing | meal | company | crowd
 
 // A sea pig may come to lead or to walk alone, and herdmates may share a habit. So none says what
 // was always so, or what was true of nobody else.
@@ -12,7 +13,7 @@ pub table Habit | premise: Premise | text: Str {
   pink          | :nothing         | "Was pinker than most."
   stray_leg     | :nothing         | "Had a leg that went its own way."
   cucumber      | :nothing         | "Once stood on a sea cucumber for a month, and was forgiven."
-  middle        | :company         | "Liked to be in the middle."
+  middle        | :crowd           | "Liked to be in the middle."
   detours       | :nothing         | "Went round things that could have been stepped over."
   bowing        | :nothing         | "Bowed to sponges."
   clear         | :nothing         | "Was so clear that the lamp shone straight through."

@@ -19,7 +19,7 @@ pub type Life {
   deeds: List<Text> = [],  // sentences, in the order that they happened
   children: List<Text> = [],
   steps: Int = 0,
-  has_walked_in_company: Bool = false,
+  largest_herd: Int = 0,  // of those that it crossed a ground with, counting itself
   ending: Text? = none,
   meals: List<Meal> = [],
 }
@@ -108,7 +108,9 @@ fn add_deeds(edit lives: [Life], year: Year, roll: Roll) {
     steps = trail.path.size - 1
     for pig in trail.members {
       lives[pig].steps += steps
-      if steps > 0 and trail.members.size > 1 { lives[pig].has_walked_in_company = true }
+      if steps > 0 {
+        lives[pig].largest_herd = max(lives[pig].largest_herd, trail.members.size)
+      }
     }
   }
 
@@ -195,7 +197,8 @@ fn Life.habit_seen(self) -> Habit {
   has_shown = match @habit.premise {
     :nothing => true
     :meal => not @meals.is_empty()
-    :company => @has_walked_in_company
+    :company => @largest_herd >= 2
+    :crowd => @largest_herd >= 3
   }
 
   if has_shown { @habit } else { :ordinary }

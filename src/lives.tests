@@ -47,7 +47,7 @@ test "a habit is told once the life bears it out, and not before" {
 
   var leaner = Life { name: "Nib", habit: :leaning, steps: 1 }
   expect leaner.story().starts_with("  Had no peculiarities")
-  leaner.has_walked_in_company = true
+  leaner.largest_herd = 2
   expect leaner.story().starts_with("  Leaned on whoever was nearest.")
 }
 

@@ -11,6 +11,7 @@ import ./prose { listed, paragraph }
 import ./puzzle { Gap }
 
 spec fn goes_back(credit: Credit, layer: Layer, guesses: [Guess], asked: [Helper]) -> Bool {
+  opaque
   puzzle.was_guessed(credit, guesses) or puzzle.was_asked_for(credit, layer, asked)
 }
 
@@ -45,6 +46,10 @@ pub fn page(
 
   year = history.years[year_number - 1]
   gaps = puzzle.solve(year.layer, guesses, asked)
+  prove every gap in gaps {
+    (gap.state is not :loose) == goes_back(gap.credit, layer, guesses, asked)
+  }
+
   parts: List<Text> = [
     book.subtitle(history),
     core.draw_filled(year.number, year.layer, puzzle.restored(gaps), with_initials)

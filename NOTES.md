@@ -51,6 +51,7 @@
 - A sea pig that has walked has one habit. If the habit needs a meal or company that it never had,
   its life says instead that it had no peculiarities. Company only counts in a year when the herd
   crossed a ground, by the size that the note gives. Liking the middle takes three or more.
+- A herd may join one that then joins a third in the same year. "called" is tasteless.
 - No name is used twice. When a list runs out, it starts again with a number, as in Tansy-2.
 - The number of years is part of what chooses a history, so a longer core with the same seed isn't
   a continuation of a shorter one.
@@ -73,7 +74,6 @@
 - A sea pig gives back what it ate that year, and a herd what was eaten by whoever walked with it
   that year, whatever became of them at its end. Any sea pig or herd of the core may be asked.
 - Capitals, and spaces around a name, are ignored, even in `all`. An empty name is an unknown one.
-  As with any option, only the last `--ask` counts.
 - Loose words are listed by width, narrowest first, and then in ASCII order, with their repeats and
   punctuation. Their eaters are named once each, in the order of the lives. Both wrap at 79 columns.
 - `--out` may not name the file that `--pencil` reads, by any spelling, symbolic link or hard link.

@@ -39,11 +39,14 @@ it.
     tmp/uneaten --seed 11 --sheet 39
     tmp/uneaten --seed 11 --sheet 39 --pencil guesses.txt --ask Tuppence
 
-`--pencil` reads your guesses, one to a line, as in `a3 hurricane`. The address may point at any
-mark of a gap, and only the last guess in a gap counts. In the word, capitals and closing commas or
-full stops don't matter. An apostrophe may be straight or curly, but can't be left out. When you're
-stuck, `--ask` takes the names of sea pigs or herds, separated by commas, and they give back what
-they ate that year. `--ask all` gives back everything.
+`--pencil` reads your guesses, one to a line, as in `a3 hurricane`. The address takes a small
+letter, so `A3` is refused. It may point at any mark of a gap, and only the last guess in a gap
+counts. In the word, capitals and closing commas or full stops don't matter. An apostrophe may be
+straight or curly, but can't be left out.
+
+When you're stuck, `--ask` takes the names of sea pigs or herds, separated by commas, and they give
+back what they ate that year. `--ask all` gives back everything. If you give `--ask` or `--pencil`
+more than once, only the last one counts.
 
 With `a3 hurricane` and `b1 storm` in the file, the second command prints this, in part:
 
@@ -162,7 +165,7 @@ books back for generated seeds (src/book.tests), which also tests the layout.
 A whole sheet is compared with one that's made by hand from the printed book, for generated seeds,
 guesses and names, with and without initials (src/sheet.tests). That also tests that its note is the
 book's. src/main.tests tests that a refusal prints no sheet and saves nothing, test/books.sh that
-four books don't change from one version to the next, and test/plain_sheets.sh that 80 sheets don't.
+five books don't change from one version to the next, and test/plain_sheets.sh that 80 sheets don't.
 
 Also only tested: herds follow the freshest fall, lean years lose nothing, a seed always gives the
 same book, and the rules in NOTES.md for appetite, hunger, young, joining, dividing, strangers and

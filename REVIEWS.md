@@ -1,5 +1,7 @@
 # Reviews
 
+The owner has since settled every question below. README.md and NOTES.md say what holds today.
+
 ## 2027-01-06: after first letters in the gaps (3bd146d)
 No bug found.
 

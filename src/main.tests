@@ -743,3 +743,13 @@ test "a note tells a herd's meals in the order of its walk" with scenarios {
       """)
   })
 }
+
+test "only the last --ask or --pencil counts" with scenarios {
+  with_tool(() => {
+    write_file("first.txt", "a3 hurricane\n")
+    write_file("last.txt", "b1 storm\n")
+    last = "--seed 11 --sheet 39 --ask Elsie --pencil last.txt"
+    result = run_command("--ask Mungo --pencil first.txt {last}")
+    expect result.exit_code == 0 and result == run_command(last)
+  })
+}

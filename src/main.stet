@@ -4,8 +4,9 @@ import io
 import system
 import ./book
 import ./helpers { BadName }
-import ./history { History }
-import ./pencil { Guess, Malformed }
+import ./history
+import ./pencil { Malformed }
+import ./safeguards { Refusal, begins_with_guess, output_is_pencil_file }
 import ./sheet
 
 // Writes the history of a deep seabed, less whatever the sea pigs ate.
@@ -34,9 +35,6 @@ Options is cli.Cli {
   pencil as "--pencil FILE"
 }
 
-type OutputIsGuesses {}
-type OutputBeginsWithGuess {}
-
 fn main() -> u8 {
   claim never uses files except [files.read, write]
 
@@ -48,14 +46,7 @@ fn main() -> u8 {
         2,
         "uneaten: line {guess.line_number} of the guesses has to be an address and a word, as in: b14 krill",
       )
-      OutputIsGuesses(_) => io.report(
-        2,
-        "uneaten: neither --out nor a redirect may write to the file that --pencil reads",
-      )
-      OutputBeginsWithGuess(_) => io.report(
-        2,
-        "uneaten: --out won't replace a file that begins with a guess, in case it's your guesses",
-      )
+      Refusal(refusal) => io.report(2, "uneaten: {refusal.message}")
       io.Error(reason) => io.report(1, "uneaten: {reason}")
     }
   }
@@ -69,62 +60,30 @@ fn write(options: Options) {
   // Nothing is saved or printed until that output has been found not to be the file of guesses.
   claim before io.save_or_print(output, _) {
     identical(output, options.out?.path())
-      and if options.pencil is some(file) { would_write_to(file, options.out) returned false }
+      and if options.pencil is some(file) {
+        output_is_pencil_file(options.out, file) returned false
+      }
   }
 
   // Nor is a book or a sheet saved until the old file has been found not to begin with a guess.
   claim before io.save_or_print(_, _) {
-    if options.out is some(file) { holds_guesses(file) returned false }
+    if options.out is some(file) { begins_with_guess(file) returned false }
   }
 
   seed = options.seed else Random.below(1_000_000)
   past = history.simulate(seed, options.years)
 
-  // The sheet is made first, so that its refusals come first and leave nothing behind.
-  page: Text? = if options.sheet is some(year) { make_sheet(past, year, options) } else { none }
-  if options.out is some(file) and holds_guesses(file) { fail OutputBeginsWithGuess {} }
+  // Everything that can be refused comes before the output, so a refusal leaves nothing behind.
+  asked = if options.ask is some(names) { helpers.find(names, past.roll) } else { [] }
+  if options.pencil is some(file) and output_is_pencil_file(options.out, file) {
+    fail Refusal.pencil_file
+  }
+
+  guesses = if options.pencil is some(file) { pencil.parse(io.read_text(file.path())) } else { [] }
+  page = options.sheet.map(year => sheet.page(past, year, guesses, asked, options.initials))
+  if options.out is some(file) and begins_with_guess(file) { fail Refusal.begins_with_guess }
+
   io.save_or_print(options.out?.path(), add => {
     if page is some(text) { add(text) } else { book.write(past, add) }
   })
-}
-
-fn make_sheet(past: History, year: Int, options: Options) -> Text {
-  asked = if options.ask is some(names) { helpers.find(names, past.roll) } else { [] }
-  guesses = if options.pencil is some(file) { read_guesses(file, options.out) } else { [] }
-  sheet.page(past, year, guesses, asked, options.initials)
-}
-
-fn read_guesses(file: cli.File, out: cli.File?) -> List<Guess> {
-  if would_write_to(file, out) { fail OutputIsGuesses {} }
-  pencil.parse(io.read_text(file.path()))
-}
-
-// A terminal or a pipe keeps nothing that could be lost, so it may be both read and written.
-fn would_write_to(file: cli.File, out: cli.File?) -> Bool {
-  output: Path = out?.path() else "/dev/stdout"  // A shell may have sent that to the file.
-  io.stat(file.path())?.kind == :file and io.is_same_file(file.path(), output)
-}
-
-// Only an ordinary file is read, since reading a terminal or a pipe would wait, or use up its
-// input. One that can't be read is left to the save, which replaces it or says why it can't.
-fn holds_guesses(file: cli.File) -> Bool {
-  {
-    io.stat(file.path())?.kind == :file and begins_with_guess(io.open(file.path()))
-  } catch io.Error(_) {
-    false
-  }
-}
-
-// Reads twice as much each time, until it can tell.
-fn begins_with_guess(file: io.File) -> Bool {
-  var wanted: Size = 4096
-  loop {
-    var start = List<u8>()
-    file.read_with(max_bytes: wanted, chunk => start.extend(chunk))
-    if pencil.begins_with_guess(start, is_whole: start.size < wanted) is some(answer) {
-      return answer
-    }
-
-    wanted *= 2
-  }
 }

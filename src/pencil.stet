@@ -21,35 +21,13 @@ pub fn parse(text: Str) -> List<Guess> {
   guesses
 }
 
-// Says whether a file's first non-blank line is a guess, whatever follows it. `start` is the whole
-// file or its first bytes, and the result is none if they're too few to tell.
-pub fn begins_with_guess(start: [u8], is_whole: Bool) -> Bool? {
-  var rest = start.strip_prefix("\u{feff}") else start
-  loop {
-    (line, after) = rest.cut('\n')
-    if after is none and not is_whole {
-      return if could_become_guess(line) { none } else { false }
-    }
-
-    words = unicode.words(line.utf8() else return false)
-    if not words.is_empty() { return guess_of(words) is not none }
-    rest = after else return false
-  }
-}
-
-// Ruling a line out early saves reading the whole of a large file that has no line breaks.
-fn could_become_guess(unfinished: [u8]) -> Bool {
-  words = unicode.words(unfinished.trim_partial_char().utf8() else return false)
-  words.is_empty() or (words.size <= 2 and is_address(words[0] + "0"))  // A digit may be to come.
-}
-
-fn guess_of(words: [Str]) -> Guess? {
+pub fn guess_of(words: [Str]) -> Guess? {
   [address, word] = words else return none
   if not is_address(address) { return none }
   Guess { address, line: Size(address[0] - 'a'), column: address.bytes[1..].parse_digits(10), word }
 }
 
-fn is_address(text: Str) -> Bool {
+pub fn is_address(text: Str) -> Bool {
   text.size >= 2 and text[0] is 'a'..='z' and text.bytes[1..].all(byte => byte.is_digit())
 }
 

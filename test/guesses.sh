@@ -4,13 +4,20 @@ set -eu
 
 sheet() { "$PROGRAM" --seed 11 --sheet 39 "$@"; }
 
-is_refused() {
+# Takes the words that the message must have, and then the program's arguments.
+is_refused_with() {
+  reason=$1
+  shift
   code=0
-  sheet "$@" 2> error.txt || code=$?
+  "$PROGRAM" "$@" 2> error.txt || code=$?
   [ "$code" -eq 2 ]
-  grep -q -e '--out.*--pencil' error.txt
+  grep -q -e "$reason" error.txt
   [ "$(cat guesses.txt)" = "a3 hurricane" ]
 }
+
+# There's one of these for each check in src/safeguards.stet.
+is_refused_as_pencil_file() { is_refused_with '--out.*--pencil' --seed 11 --sheet 39 "$@"; }
+is_refused_for_first_line() { is_refused_with 'begins with a guess.*your guesses' "$@"; }
 
 echo 'a3 hurricane' > guesses.txt
 mkdir below
@@ -18,36 +25,32 @@ ln guesses.txt hard
 ln -s guesses.txt soft
 ln -s ../soft below/softer
 ln -s . here
-for name in "$PWD/guesses.txt" below/../guesses.txt hard soft below/softer here/guesses.txt; do
-  is_refused --pencil guesses.txt --out "$name"
-  is_refused --pencil "$name" --out guesses.txt
-done > printed.txt
-[ ! -s printed.txt ]
-is_refused --pencil /dev/stdin --out guesses.txt < guesses.txt
-is_refused --pencil guesses.txt --out /dev/stdout >> guesses.txt
-is_refused --pencil guesses.txt >> guesses.txt
 
-is_kept() {
-  code=0
-  "$PROGRAM" "$@" > printed.txt 2> error.txt || code=$?
-  [ "$code" -eq 2 ]
-  grep -q 'your guesses' error.txt
-  [ ! -s printed.txt ]
-  [ "$(cat guesses.txt)" = "a3 hurricane" ]
-}
+{
+  # The file that --pencil reads can't be the output, by any name, link or redirect. And a file that
+  # begins with a guess isn't replaced even without --pencil, by a sheet or by a book.
+  for name in "$PWD/guesses.txt" below/../guesses.txt hard soft below/softer here/guesses.txt; do
+    is_refused_as_pencil_file --pencil guesses.txt --out "$name"
+    is_refused_as_pencil_file --pencil "$name" --out guesses.txt
+    is_refused_for_first_line --seed 11 --sheet 39 --out "$name"
+    is_refused_for_first_line --out "$name"
+  done
+  is_refused_as_pencil_file --pencil /dev/stdin --out guesses.txt < guesses.txt
+  is_refused_as_pencil_file --pencil guesses.txt --out /dev/stdout >> guesses.txt
+  is_refused_as_pencil_file --pencil guesses.txt >> guesses.txt
 
-# Guesses that come through a pipe aren't replaced either.
-cat guesses.txt | is_kept --seed 11 --sheet 39 --pencil /dev/stdin --out guesses.txt
+  # The first line still counts if the guesses come through a pipe, or would only be added to.
+  cat guesses.txt |
+    is_refused_for_first_line --seed 11 --sheet 39 --pencil /dev/stdin --out guesses.txt
+  is_refused_for_first_line --out /dev/stdout >> guesses.txt
 
-# Nor are they when --pencil isn't given, by any name or link, for a sheet or a book.
-for name in "$PWD/guesses.txt" below/../guesses.txt hard soft below/softer here/guesses.txt; do
-  is_kept --seed 11 --sheet 39 --out "$name"
-  is_kept --out "$name"
-done
+  # A guess is found after any number of blank lines.
+  { yes '' | head -n 5000000; echo 'a3 hurricane'; } > late.txt
+  is_refused_for_first_line --out late.txt
+} > printed.txt
+[ ! -s printed.txt ]  # No refusal printed anything.
 
-# A guess is found after any number of blank lines, and a huge line isn't read to its end.
-{ yes '' | head -n 5000000; echo 'a3 hurricane'; } > late.txt
-is_kept --out late.txt
+# A huge line isn't read to its end.
 truncate -s 100G huge.txt
 sheet --out huge.txt
 sheet | cmp - huge.txt

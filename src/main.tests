@@ -1,55 +1,14 @@
-// These tests run the real main on a simulated machine.
-import file_details
-import server/scenarios { CommandResult, read_file, read_file_bytes, run_command, write_file }
+// These tests run the real main on a simulated machine, for a book and for the options. Those of
+// sheets are in main_sheets.tests, and those of --out in main_saving.tests.
+import server/scenarios { CommandResult, read_file, run_command, write_file }
 
-fn with_tool(scene: fn()) { scenarios.run(main, autostart: false, files: [], scene) }
+with scenarios
 
-test "--out saves what would have been printed" with scenarios {
-  with_tool(() => {
-    printed = run_command("--seed 1")
-    expect printed.exit_code == 0 and printed.stdout.contains("Long Ooze")
-    expect run_command("--seed 1 --out core.txt") == CommandResult {}
-    expect read_file("core.txt") == printed.stdout
-  })
-}
-
-test "a file that can't be saved is reported" with scenarios {
-  with_tool(() => {
-    expect run_command("--out nowhere/core.txt") == CommandResult {
-      exit_code: 1,
-      stderr: "uneaten: \"nowhere/core.txt\": no such file or folder\n",
-    }
-  })
-}
-
-test "the newest year is on top" with scenarios {
-  with_tool(() => {
-    headings = run_command("--years 3").stdout.lines().filter(line => line.starts_with("YEAR "))
-    expect headings.map(line => line[..6]) == ["YEAR 3", "YEAR 2", "YEAR 1"]
-  })
-}
-
-test "a history that was made with no seed can be made again from its title" with scenarios {
-  with_tool(() => {
-    first = run_command("--years 5").stdout
-    (_, some(after)) = first.cut_text("Core no. ") else panic("the title has no seed")
-    expect run_command("--years 5 --seed {after.cut(',').0}").stdout == first
-    expect run_command("--years 5 --seed -1").stdout != first
-  })
-}
-
-test "a bad number is refused" with scenarios {
-  with_tool(() => {
-    result = run_command(each("--years 0", "--years -3", "--years many", "--seed 1.5"))
-    expect result.exit_code == 2 and result.stdout == "" and result.stderr.starts_with("uneaten: ")
-  })
-}
-
-fn printing(page: Str) -> CommandResult { CommandResult { stdout: page + "\n" } }
+pub fn with_tool(scene: fn()) { scenarios.run(main, autostart: false, files: [], scene) }
 
 // A refusal gives its own reason, even if --out begins with a guess. It prints no sheet and saves
 // nothing.
-fn expect_refusal(arguments: Str, exit_code: u8, reason: Str) {
+pub fn expect_refusal(arguments: Str, exit_code: u8, reason: Str) {
   write_file("old.txt", "as it was")
   write_file("kept.txt", "a3 hurricane")
   for out in ["", " --out old.txt", " --out new.txt", " --out kept.txt"] {
@@ -61,677 +20,25 @@ fn expect_refusal(arguments: Str, exit_code: u8, reason: Str) {
   expect read_file("kept.txt") == "a3 hurricane"
 }
 
-test "a fresh sheet has underscores in every gap, and lists the loose words" with scenarios {
+// --- The book
+
+test "the newest year is on top" {
   with_tool(() => {
-    expect run_command("--seed 5 --years 6 --sheet 2") == printing("""
-      Core no. 5, being 6 years of the deep seabed
-
-      YEAR 2               +-....:....1....:....2....:....3....:....4....:....5....-+
-      Jul Clinker Bank   a | The _____ ______ their ________ to _____ and the       |
-                         b | ________ _______ ____ of the _______                   |
-      Apr Cold Saucer    c | The salmon smelled home from a thousand miles off, and |
-                         d | some were so glad that they forgot about the seals.    |
-      Jan Great Dimple   e | The ___ ______ with _____ the _______ ______ and they  |
-                         f | roasted an __ on the ___ until the ___ objected.       |
-                           +--------------------------------------------------------+
-        Current from the north. Of 55 words, 39 remain. I measured each gap, which is
-        a way of listening.
-        - The Mitten herd, four of them, kept to Great Dimple. It ate eight words at
-          Great Dimple.
-        - The Footstool herd, five strong, tiptoed from Flour Reach by way of Long
-          Ooze to Clinker Bank. It ate five words at Clinker Bank.
-        - The Candle herd, five strong, walked from Flour Reach by way of Long Ooze
-          to Clinker Bank. It ate three words at Clinker Bank.
-
-      Loose words, by width:
-         2: ox
-         3: ice ice sea
-         4: most
-         5: cold, hunt, orcas
-         6: froze, smoked taught
-         7: dropped harbour lesson.
-         8: children children
-      Still to ask: Mabel, Elsie, Hester, Sorrel, Una, Hob, Pudge, Damson, Ned, Wick
-      and Myrtle.
-
-      Eaten 16, pencilled 0, given back 0, loose 16.
-      """)
+    headings = run_command("--years 3").stdout.lines().filter(line => line.starts_with("YEAR "))
+    expect headings.map(line => line[..6]) == ["YEAR 3", "YEAR 2", "YEAR 1"]
   })
 }
 
-test "a lean year is whole from the start" with scenarios {
+test "a history that was made with no seed can be made again from its title" {
   with_tool(() => {
-    expect run_command("--seed 5 --years 6 --sheet 5") == printing("""
-      Core no. 5, being 6 years of the deep seabed
-
-      YEAR 5               +-....:....1....:....2....:....3....:....4....:....5....-+
-      Aug Sea Pen Row    a | A cloud went over that did not resemble anything. It   |
-                         b | was followed at an interval by a similar cloud.        |
-                           +--------------------------------------------------------+
-        Current from the north-east. We know more about this year than anyone could
-        wish.
-        - The Mitten herd, four in all, trudged from Pale Furrow to Widow's Apron. It
-          dozed among the great bones. Elsie died, being old.
-        - The Footstool herd, four strong, stayed at Pale Furrow.
-        - The Candle herd, three in all, did not stir from Cable Crossing. Wick died,
-          being old.
-        - The Inkwell herd, three strong, stayed at Pale Furrow.
-        - The Doorknob herd, three of them, stood facing the current at Pale Furrow.
-        - The Bolster herd, four strong, trudged from Pale Furrow to Great Dimple.
-
-      Eaten 0, pencilled 0, given back 0, loose 0. The year is whole.
-      """)
+    first = run_command("--years 5").stdout
+    (_, some(after)) = first.cut_text("Core no. ") else panic("the title has no seed")
+    expect run_command("--years 5 --seed {after.cut(',').0}").stdout == first
+    expect run_command("--years 5 --seed -1").stdout != first
   })
 }
 
-test "--out saves a sheet" with scenarios {
-  with_tool(() => {
-    expect run_command("--seed 5 --sheet 40 --out sheet.txt") == CommandResult {}
-    expect read_file("sheet.txt") == run_command("--seed 5 --sheet 40").stdout
-  })
-}
-
-test "a sheet needs a seed, and a year of that core" with scenarios {
-  with_tool(() => {
-    expect_refusal("--sheet 2", 2, "--sheet needs --seed, to say which core it's from (see --help)")
-    for year in [7, 0, -1] {
-      expect_refusal(
-        "--seed 5 --years 6 --sheet {year}",
-        2,
-        "--sheet has to be a year of the core, from 1 to --years (see --help)",
-      )
-    }
-  })
-}
-
-test "a herd gives back for those who died or left it, and a new herd has nothing" with scenarios {
-  with_tool(() => {
-    expect run_command("--seed 5 --years 6 --sheet 3 --ask Inkwell,candle") == printing("""
-      Core no. 5, being 6 years of the deep seabed
-
-      YEAR 3               +-....:....1....:....2....:....3....:....4....:....5....-+
-      Mar Widow's Apron  a | All ____ winter ___ family swam at ___ pace, _______   |
-                         b | her __ _____ __ ________ __ _ ______ ____ _______ she  |
-                         c | _____ them __ _____ They ______ __ _ ____ _____ ___    |
-                         d | last _____ had blown ____ __ _ ______ ____ _______     |
-                         e | rainbow, and then, slowly, the oldest whale ______     |
-                         f | ___________ began her longest _____ taking ____ her    |
-                         g | ______ _____ __ ______ _____ barrels __ golden ____ a  |
-                         h | _____ __ big __ a _____ every ____ ___ knew.           |
-                           +--------------------------------------------------------+
-        Current from the east. Of 78 words, four remain. I have sieved this layer
-        three times. It is the greatest feast in the core, and whatever it was, I
-        believe they were happy.
-        - The Mitten herd, four strong, tiptoed from Great Dimple to Widow's Apron.
-          It ate 20 words at Widow's Apron. Jasper was born to Elsie. Nib was born to
-          Hester. Bodkin was born to Sorrel. At Widow's Apron the herd divided, very
-          politely: Hester took Jasper and Nib, and I have called them the Inkwell
-          herd.
-        - The Footstool herd, five strong, tiptoed from Clinker Bank by way of Little
-          Dimple to Widow's Apron. It ate 26 words at Widow's Apron. Otto was born to
-          Enid. Hazel was born to Una. Medlar was born to Pudge. Damson grew old and
-          stopped. At Widow's Apron the herd divided: Enid took Una and Otto, and I
-          have called them the Doorknob herd.
-        - The Candle herd, five in all, ambled from Clinker Bank by way of Little
-          Dimple to Widow's Apron. It ate 28 words at Widow's Apron. Ned grew old and
-          stopped. Maud was born to Basil. Radish was born to Wick. Tuppence was born
-          to Myrtle. At Widow's Apron the herd divided, without ill feeling: Myrtle
-          took Maud and Tuppence, and I have called them the Bolster herd.
-
-      Loose words, by width:
-         1: a a a
-         2: On as as as by in of of to to
-         3: her her her she
-         4: away cold oil, ring song that wet, with
-         5: asked boat, dive, forty heart spout stop. turns until years
-         6: alive, bright krill, ninety small, stayed
-         7: lifting morning perfect
-         8: breathe.
-        11: Marguerite,
-      Still to ask: Mabel, Elsie, Hester, Sorrel, Enid, Una, Hob, Pudge and Damson.
-
-      Eaten 74, pencilled 0, given back 28, loose 46.
-      """)
-  })
-}
-
-test "only a sea pig or a herd of this core can be asked, and only for a sheet" with scenarios {
-  with_tool(() => {
-    expect_refusal("--seed 5 --ask Mabel", 2, "--ask needs --sheet (see --help)")
-    expect_refusal(
-      "--seed 5 --years 6 --sheet 2 --ask Mabel,Moby",
-      2,
-      "there's no sea pig or herd called \"Moby\" in this core",
-    )
-    expect_refusal(
-      "--seed 11 --sheet 2 --ask staple",
-      2,
-      "\"staple\" is a crab, and only sea pigs and herds can be asked",
-    )
-  })
-}
-
-test "guesses are marked in order, and only the last in each gap counts" with scenarios {
-  with_tool(() => {
-    write_file(
-      "guesses.txt",
-      "a5 orcas\ne9 frozen\ne25 Cold\n\nf12 ax\nc5 salmon\ne31 sandbar\nf13 ox.\nb30 seal\na10 orcas\nz1 whale\n",
-    )
-    expect run_command(
-      "--seed 5 --years 6 --sheet 2 --ask MABEL,footstool,Jasper --pencil guesses.txt"
-    )
-      == printing("""
-        Core no. 5, being 6 years of the deep seabed
-
-        YEAR 2               +-....:....1....:....2....:....3....:....4....:....5....-+
-        Jul Clinker Bank   a | The orcas taught their children to _____ and the       |
-                           b | children _______ ____ of the lesson.                   |
-        Apr Cold Saucer    c | The salmon smelled home from a thousand miles off, and |
-                           d | some were so glad that they forgot about the seals.    |
-        Jan Great Dimple   e | The sea ______ with cold, the _______ froze, and they  |
-                           f | roasted an ox on the ___ until the ___ objected.       |
-                             +--------------------------------------------------------+
-          Current from the north. Of 55 words, 39 remain. I measured each gap, which is
-          a way of listening.
-          - The Mitten herd, four of them, kept to Great Dimple. It ate eight words at
-            Great Dimple.
-          - The Footstool herd, five strong, tiptoed from Flour Reach by way of Long
-            Ooze to Clinker Bank. It ate five words at Clinker Bank.
-          - The Candle herd, five strong, walked from Flour Reach by way of Long Ooze
-            to Clinker Bank. It ate three words at Clinker Bank.
-
-        a5 orcas: right, eaten by Pudge
-        e9 frozen: wrong
-        e21 Cold: right, eaten by Hester
-        c5 salmon: no gap there
-        e31 sandbar: wrong
-        f12 ox.: right, eaten by Sorrel
-        b30 seal: wrong
-        a10 orcas: no gap there
-        z1 whale: no gap there
-
-        Loose words, by width:
-           3: ice ice
-           4: most
-           5: hunt,
-           6: smoked
-           7: dropped harbour
-        Still to ask: Elsie, Hester, Sorrel, Ned, Wick and Myrtle.
-
-        Eaten 16, pencilled 3, given back 6, loose 7.
-        """)
-  })
-}
-
-test "all gives back everything, and a word that was guessed too counts as pencilled"
-    with scenarios {
-  with_tool(() => {
-    write_file("guesses.txt", "a16 marigold\nd39 tide\n")
-    expect run_command("--seed 5 --years 6 --sheet 4 --ask all --pencil guesses.txt")
-      == printing("""
-        Core no. 5, being 6 years of the deep seabed
-
-        YEAR 4               +-....:....1....:....2....:....3....:....4....:....5....-+
-        Jun Pale Furrow    a | Someone on the Marigold read a letter twice, tore it   |
-                           b | small, and threw it after the cherries it came with.   |
-        May Second Thought c | A young humpback mistook a sandbar for the way home.   |
-                           d | The village pushed all night, and the ebb took it      |
-                           e | anyway.                                                |
-                             +--------------------------------------------------------+
-          Current from the south-west. Of 41 words, 28 remain.
-          - The Mitten herd, four of them, tiptoed from Widow's Apron by way of Second
-            Thought to Pale Furrow. It ate three words at Second Thought.
-          - The Footstool herd, four of them, plodded from Widow's Apron to Pale
-            Furrow. It ate four words at Pale Furrow. Hob died, full of years. Gruel
-            was born to Pudge.
-          - The Candle herd, four strong, toiled from Widow's Apron by way of Second
-            Thought and Pale Furrow to Cable Crossing. It ate one word at Second
-            Thought and two words at Pale Furrow. Basil died quietly of age.
-          - The Inkwell herd, three in all, ambled from Widow's Apron to Pale Furrow.
-          - The Doorknob herd, three in all, plodded from Widow's Apron by way of Great
-            Dimple to Pale Furrow.
-          - The Bolster herd, three strong, trudged from Widow's Apron by way of Second
-            Thought to Pale Furrow. It ate one word at Second Thought and two words at
-            Pale Furrow. Tansy was born to Myrtle.
-
-        a16 marigold: right, eaten by Pudge
-        d39 tide: wrong
-
-        Eaten 13, pencilled 1, given back 12, loose 0. The year is whole.
-        """)
-  })
-}
-
-test "a wrong guess rubs out an earlier right one, and every stray guess is marked" with scenarios {
-  with_tool(() => {
-    write_file("guesses.txt", "a5 orcas\na04 The\na04 The\na99999999999999999999 ox\na9 seals\n")
-    parts = run_command("--seed 5 --years 6 --sheet 2 --pencil guesses.txt").stdout
-      .split_text("\n\n")
-      .list()
-    expect parts[1].contains("a | The _____ ______ their")
-    expect parts[2].lines() == [
-      "a04 The: no gap there",
-      "a04 The: no gap there",
-      "a99999999999999999999 ox: no gap there",
-      "a5 seals: wrong",
-    ]
-    expect parts[4] == "Eaten 16, pencilled 0, given back 0, loose 16.\n"
-  })
-}
-
-test "guesses that are malformed, unreadable or for no sheet are refused" with scenarios {
-  with_tool(() => {
-    sheet_with = "--seed 5 --years 6 --sheet 2 --pencil"
-    write_file("guesses.txt", "a5 orcas\n\ne5 the sea\n")
-    write_file("binary.txt", [0xff])
-    expect_refusal("--seed 5 --pencil guesses.txt", 2, "--pencil needs --sheet (see --help)")
-    expect_refusal(
-      "{sheet_with} guesses.txt",
-      2,
-      "line 3 of the guesses has to be an address and a word, as in: b14 krill",
-    )
-    expect_refusal("{sheet_with} lost.txt", 1, "\"lost.txt\": no such file or folder")
-    expect_refusal("{sheet_with} binary.txt", 1, "\"binary.txt\": it isn't UTF-8 text")
-  })
-}
-
-test "--initials begins each loose word's gap with its first letter" with scenarios {
-  with_tool(() => {
-    expect run_command("--seed 11 --sheet 39 --initials") == printing("""
-      Core no. 11, being 40 years of the deep seabed
-
-      YEAR 39              +-....:....1....:....2....:....3....:....4....:....5....-+
-      Oct Sea Pen Row    a | A h________ s______ the s__ to the r_____ and a s_____ |
-                         b | b____ came, l___ and s_____ like p_____                |
-      Aug Sea Pen Row    c | The flying fish had a wonderful season, apart from     |
-                         d | those who met the frigatebirds on the way up.          |
-                           +--------------------------------------------------------+
-        Current from the north-west. Of 36 words, 27 remain.
-        - The Doorknob herd, a pair, spent the year at Far Pillow.
-        - The Bonnet herd, just the two of them, plodded from Pale Furrow by way of
-          Great Dimple and Little Dimple to Sea Pen Row. It ate four words at Sea Pen
-          Row. The crab Staple no longer fitted under Tuppence, and walked off.
-          Tuppence died, being old. At Sea Pen Row the herd fell in with the Bobbin
-          herd, and was counted with them afterwards.
-        - The Bobbin herd, four strong, toiled from Widow's Apron by way of Little
-          Dimple to Sea Pen Row. It ate five words at Sea Pen Row. Burdock was born
-          to Mungo. At Sea Pen Row, Posy sheltered a young crab, perhaps without
-          noticing. I call it Nettle.
-
-      Loose words, by width:
-         3: sea
-         4: late
-         5: bloom
-         6: plums. roots, second sweet,
-         7: stirred
-         9: hurricane
-      Still to ask: Elsie, Tuppence, Agnes, Mungo and Posy.
-
-      Eaten 9, pencilled 0, given back 0, loose 9.
-      """)
-  })
-}
-
-test "a wrongly guessed gap shows its initial, which isn't a right guess itself" with scenarios {
-  with_tool(() => {
-    write_file("guesses.txt", "a3 hurricane\nb1 storm\na25 s\n")
-    expect run_command("--seed 11 --sheet 39 --ask Tuppence --pencil guesses.txt --initials")
-      == printing("""
-        Core no. 11, being 40 years of the deep seabed
-
-        YEAR 39              +-....:....1....:....2....:....3....:....4....:....5....-+
-        Oct Sea Pen Row    a | A hurricane s______ the s__ to the r_____ and a s_____ |
-                           b | b____ came, late and s_____ like plums.                |
-        Aug Sea Pen Row    c | The flying fish had a wonderful season, apart from     |
-                           d | those who met the frigatebirds on the way up.          |
-                             +--------------------------------------------------------+
-          Current from the north-west. Of 36 words, 27 remain.
-          - The Doorknob herd, a pair, spent the year at Far Pillow.
-          - The Bonnet herd, just the two of them, plodded from Pale Furrow by way of
-            Great Dimple and Little Dimple to Sea Pen Row. It ate four words at Sea Pen
-            Row. The crab Staple no longer fitted under Tuppence, and walked off.
-            Tuppence died, being old. At Sea Pen Row the herd fell in with the Bobbin
-            herd, and was counted with them afterwards.
-          - The Bobbin herd, four strong, toiled from Widow's Apron by way of Little
-            Dimple to Sea Pen Row. It ate five words at Sea Pen Row. Burdock was born
-            to Mungo. At Sea Pen Row, Posy sheltered a young crab, perhaps without
-            noticing. I call it Nettle.
-
-        a3 hurricane: right, eaten by Mungo
-        b1 storm: wrong
-        a25 s: wrong
-
-        Loose words, by width:
-           3: sea
-           5: bloom
-           6: roots, second sweet,
-           7: stirred
-        Still to ask: Elsie, Agnes and Posy.
-
-        Eaten 9, pencilled 1, given back 2, loose 6.
-        """)
-  })
-}
-
-test "an initial is capital or small, as it fell" with scenarios {
-  with_tool(() => {
-    expect run_command("--seed 5 --years 6 --sheet 4 --initials") == printing("""
-      Core no. 5, being 6 years of the deep seabed
-
-      YEAR 4               +-....:....1....:....2....:....3....:....4....:....5....-+
-      Jun Pale Furrow    a | Someone on the M_______ r___ a l_____ twice, t___ it   |
-                         b | s_____ and t____ it after the c_______ it c___ with.   |
-      May Second Thought c | A young h_______ mistook a s______ for the way h____   |
-                         d | The v______ pushed all night, and the e__ took it      |
-                         e | anyway.                                                |
-                           +--------------------------------------------------------+
-        Current from the south-west. Of 41 words, 28 remain.
-        - The Mitten herd, four of them, tiptoed from Widow's Apron by way of Second
-          Thought to Pale Furrow. It ate three words at Second Thought.
-        - The Footstool herd, four of them, plodded from Widow's Apron to Pale
-          Furrow. It ate four words at Pale Furrow. Hob died, full of years. Gruel
-          was born to Pudge.
-        - The Candle herd, four strong, toiled from Widow's Apron by way of Second
-          Thought and Pale Furrow to Cable Crossing. It ate one word at Second
-          Thought and two words at Pale Furrow. Basil died quietly of age.
-        - The Inkwell herd, three in all, ambled from Widow's Apron to Pale Furrow.
-        - The Doorknob herd, three in all, plodded from Widow's Apron by way of Great
-          Dimple to Pale Furrow.
-        - The Bolster herd, three strong, trudged from Widow's Apron by way of Second
-          Thought to Pale Furrow. It ate one word at Second Thought and two words at
-          Pale Furrow. Tansy was born to Myrtle.
-
-      Loose words, by width:
-         3: ebb
-         4: came read tore
-         5: home. threw
-         6: letter small,
-         7: sandbar village
-         8: Marigold cherries humpback
-      Still to ask: Mabel, Sorrel, Hob, Pudge, Moll, Basil, Myrtle, Bodkin, Hazel,
-      Medlar, Maud, Radish and Tuppence.
-
-      Eaten 13, pencilled 0, given back 0, loose 13.
-      """)
-  })
-}
-
-test "words that are given back are whole, and the rest have initials" with scenarios {
-  with_tool(() => {
-    expect run_command("--seed 2 --years 200 --sheet 99 --ask teapot-2 --initials") == printing("""
-      Core no. 2, being 200 years of the deep seabed
-
-      YEAR 99              +-....:....1....:....2....:....3....:....4....:....5....-+
-      Sep Worm Script    a | A cloud of locusts set out for a warmer country and    |
-                         b | misjudged the width of the water.                      |
-      May Quiet Corner   c | The river broke its banks and sent us an o_______ with |
-                         d | the b______ still on it and a surprised h___           |
-                           +--------------------------------------------------------+
-        Current from the west. Of 37 words, 30 remain.
-        - The Teapot-2 herd, four strong, walked from Clinker Bank to Worm Script. It
-          ate four words at Worm Script. The crab Prickle-3 outgrew Hester-2, and
-          went to seek its fortune. Crumpet-2 was born to Ida-2.
-        - The Saltcellar-2 herd, six of them, spent the year at Far Pillow.
-        - The Slipper-2 herd, three of them, came in from the unsurveyed dark, and
-          walked from Lost Anchor by way of Glass Garden, Great Dimple and Cable
-          Crossing to Quiet Corner. It ate three words at Quiet Corner. Quince-2 was
-          born to Pippin-2.
-
-      Loose words, by width:
-         4: hen.
-         7: blossom
-         8: orchard,
-      Still to ask: Pippin-2, Muffin-2 and Tilly-2.
-
-      Eaten 7, pencilled 0, given back 4, loose 3.
-      """)
-  })
-}
-
-test "without --initials, no gap has a letter" with scenarios {
-  with_tool(() => {
-    write_file("guesses.txt", "a3 hurricane\n")
-    expect run_command("--seed 11 --sheet 39 --pencil guesses.txt") == printing("""
-      Core no. 11, being 40 years of the deep seabed
-
-      YEAR 39              +-....:....1....:....2....:....3....:....4....:....5....-+
-      Oct Sea Pen Row    a | A hurricane _______ the ___ to the ______ and a ______ |
-                         b | _____ came, ____ and ______ like ______                |
-      Aug Sea Pen Row    c | The flying fish had a wonderful season, apart from     |
-                         d | those who met the frigatebirds on the way up.          |
-                           +--------------------------------------------------------+
-        Current from the north-west. Of 36 words, 27 remain.
-        - The Doorknob herd, a pair, spent the year at Far Pillow.
-        - The Bonnet herd, just the two of them, plodded from Pale Furrow by way of
-          Great Dimple and Little Dimple to Sea Pen Row. It ate four words at Sea Pen
-          Row. The crab Staple no longer fitted under Tuppence, and walked off.
-          Tuppence died, being old. At Sea Pen Row the herd fell in with the Bobbin
-          herd, and was counted with them afterwards.
-        - The Bobbin herd, four strong, toiled from Widow's Apron by way of Little
-          Dimple to Sea Pen Row. It ate five words at Sea Pen Row. Burdock was born
-          to Mungo. At Sea Pen Row, Posy sheltered a young crab, perhaps without
-          noticing. I call it Nettle.
-
-      a3 hurricane: right, eaten by Mungo
-
-      Loose words, by width:
-         3: sea
-         4: late
-         5: bloom
-         6: plums. roots, second sweet,
-         7: stirred
-      Still to ask: Elsie, Tuppence, Agnes and Posy.
-
-      Eaten 9, pencilled 1, given back 0, loose 8.
-      """)
-  })
-}
-
-test "--initials changes nothing in a year with no loose words" with scenarios {
-  with_tool(() => {
-    whole = "--seed 5 --years 6 " + each("--sheet 5", "--sheet 3 --ask all")
-    plain = run_command(whole)
-    expect plain.stdout.ends_with("The year is whole.\n")
-    expect run_command("{whole} --initials") == plain
-  })
-}
-
-test "--out saves a sheet with its initials" with scenarios {
-  with_tool(() => {
-    expect run_command("--seed 11 --sheet 39 --initials --out sheet.txt") == CommandResult {}
-    expect read_file("sheet.txt") == run_command("--seed 11 --sheet 39 --initials").stdout
-  })
-}
-
-test "--initials is in the help, needs a sheet and takes no value" with scenarios {
-  with_tool(() => {
-    expect run_command("--help").stdout.contains("--initials      show each loose word's first")
-    expect_refusal("--seed 11 --initials", 2, "--initials needs --sheet (see --help)")
-    expect_refusal(
-      "--seed 11 --sheet 39 --initials=true",
-      2,
-      "--initials doesn't take a value (see --help)",
-    )
-  })
-}
-
-test "--out can't be the file of guesses, however it's spelled and whatever it holds"
-    with scenarios {
-  with_tool(() => {
-    guesses = each("a3 hurricane\n", "", "not a guess\n")
-    out = each("guesses.txt", "./guesses.txt", "guesses.txt --initials")
-    write_file("guesses.txt", guesses)
-    expect run_command("--seed 11 --sheet 39 --pencil guesses.txt --out {out}") == CommandResult {
-      exit_code: 2,
-      stderr: "uneaten: neither --out nor a redirect may write to the file that --pencil reads\n",
-    }
-
-    expect read_file("guesses.txt") == guesses
-  })
-}
-
-test "--out may be a new file, a blank one or an earlier sheet, but not a copy of the guesses"
-    with scenarios {
-  with_tool(() => {
-    for name in ["guesses.txt", "copy.txt"] { write_file(name, "a3 hurricane\n") }
-    command = "--seed 11 --sheet 39 --pencil guesses.txt"
-    write_file("empty.txt", "")
-    write_file("blank.txt", "\n \n")
-    write_file("sheet.txt", run_command("{command} --initials").stdout)
-    for out in ["new.txt", "empty.txt", "blank.txt", "sheet.txt"] {
-      expect run_command("{command} --out {out}") == CommandResult {}
-      expect read_file(out) == run_command(command).stdout
-    }
-
-    expect run_command("{command} --out copy.txt") == guesses_kept
-    expect read_file("copy.txt") == "a3 hurricane\n"
-    expect read_file("guesses.txt") == "a3 hurricane\n"
-  })
-}
-
-test "missing guesses are still unreadable when --out names them too" with scenarios {
-  with_tool(() => {
-    expect run_command("--seed 11 --sheet 39 --pencil lost.txt --out lost.txt")
-      == CommandResult { exit_code: 1, stderr: "uneaten: \"lost.txt\": no such file or folder\n" }
-    expect read_file("lost.txt") is none
-  })
-}
-
-const guesses_kept = CommandResult {
-  exit_code: 2,
-  stderr: "uneaten: --out won't replace a file that begins with a guess, in case it's your guesses\n",
-}
-
-test "--out typed for --pencil leaves the guesses as they were" with scenarios {
-  with_tool(() => {
-    write_file("g", "\n  a3 hurricane\nb1 storm\n")
-    expect run_command("--seed 11 --sheet 39 --out g") == guesses_kept
-    expect read_file("g") == "\n  a3 hurricane\nb1 storm\n"
-  })
-}
-
-test "a book doesn't replace guesses, even if a later one is malformed" with scenarios {
-  with_tool(() => {
-    write_file("g", "a3 hurricane\nb1 bloom or storm\n")
-    expect run_command("--seed 11 --years 1 --out g") == guesses_kept
-    expect read_file("g") == "a3 hurricane\nb1 bloom or storm\n"
-  })
-}
-
-// A file's first line that isn't blank, and whether --pencil reads it as a guess.
-table FirstLine | bytes: [u8]                           | is_guess: Bool {
-  plain         | "a3 hurricane"                        | true
-  spaced        | " \tz007\u{a0}\u{3000}Marguerite’s, " | true
-  huge_column   | "b99999999999999999999 ox"            | true
-  capital       | "A3 hurricane"                        | false
-  no_word       | "a3"                                  | false
-  no_column     | "a hurricane"                         | false
-  two_words     | "a3 the hurricane"                    | false
-  title         | "WHAT THE HERD LEFT UNEATEN"          | false
-  not_utf8      | concat(["a3 caf", [0xe9]])            | false
-}
-
-table Blank | text: Str {
-  empty     | "\n"
-  windows   | " \t\r\n"
-  no_break  | "\u{a0}\n"
-  long      | "\u{3000}".repeat(4000) + "\n"
-}
-
-// What follows the first line.
-table Rest | bytes: [u8] {
-  nothing  | ""
-  line_end | "\r\n"
-  guess    | "\nb1 storm\n"
-  prose    | "\nor was it a storm?\n"
-  not_utf8 | concat(["\n", [0xff]])
-}
-
-table Command   | arguments: Str {
-  book          | "--seed 5 --years 2"
-  sheet         | "--seed 5 --years 2 --sheet 2"
-  hinted_sheet  | "--seed 5 --years 2 --sheet 2 --initials --ask all"
-  marked_sheet  | "--seed 5 --years 2 --sheet 2 --pencil other.txt"
-  second_pencil | "--seed 5 --years 2 --sheet 2 --pencil old.txt --pencil other.txt"
-}
-
-test "any command replaces a file just if it doesn't begin with a guess" (
-  has_byte_order_mark: Bool,
-  blanks: List<Blank>,
-  first: FirstLine,
-  rest: Rest,
-  command: Command,
-) with scenarios {
-  with_tool(() => {
-    mark = if has_byte_order_mark { "\u{feff}" } else { "" }
-    opening = concat([mark, blanks.map(blank => blank.text).join(""), first.bytes])
-    write_file("opening.txt", opening)
-    is_read = run_command("{Command.sheet.arguments} --pencil opening.txt").exit_code == 0
-    expect is_read == first.is_guess
-
-    before = concat([opening, rest.bytes])
-    write_file("old.txt", before)
-    write_file("other.txt", "a5 orcas\n")
-    result = run_command("{command.arguments} --out old.txt")
-    if first.is_guess {
-      expect result == guesses_kept and read_file_bytes("old.txt") == before
-    } else {
-      expect result == CommandResult {}
-      expect read_file("old.txt") == run_command(command.arguments).stdout
-    }
-  })
-}
-
-test "a file that can't be read is replaced, whatever it holds" with scenarios {
-  with_tool(() => {
-    write_file("g", "a3 hurricane\n")
-    file_details.chmod("g", 0o200)
-    expect run_command("--seed 11 --sheet 39 --pencil g").exit_code == 1
-    expect run_command("--seed 11 --sheet 39 --out g") == CommandResult {}
-    expect read_file("g") == run_command("--seed 11 --sheet 39").stdout
-  })
-}
-
-test "--initials doesn't give away a word of one letter" with scenarios {
-  with_tool(() => {
-    write_file("g", "b29 a\nc38 I\n")
-    parts = run_command("--seed 3 --years 3 --sheet 3 --initials --pencil g").stdout
-      .split_text("\n\n")
-      .list()
-    expect parts[1].lines()[1..9] == [
-      "Mar Long Ooze      a | A__ t___ w_____ h__ f_____ s___ a_ h__ p____ l______   |",
-      "                   b | h__ b_ t____ t_ b_______ O_ a b_____ c___ m______ s__  |",
-      "                   c | a____ t___ t_ s____ T___ s_____ i_ _ r___ u____ h__    |",
-      "                   d | l___ s____ h__ b____ a___ a_ _ s_____ w___ p______     |",
-      "                   e | r_______ and then, slowly, the o_____ w____ a_____     |",
-      "                   f | H_______ b____ h__ l______ d____ t_____ w___ h__       |",
-      "                   g | n_____ y____ o_ k_____ f____ b______ o_ g_____ o___ _  |",
-      "                   h | h____ a_ b__ a_ _ b____ e____ s___ s__ k____           |",
-    ]
-    expect parts[2].lines() == ["b29 a: right, eaten by Petunia", "c38 I: wrong"]
-    expect parts[3].lines()[1] == "   1: a a a a"
-    expect parts[4] == "Eaten 74, pencilled 1, given back 0, loose 73.\n"
-  })
-}
-
-test "a guess with a curly apostrophe is right, and one with none is wrong" with scenarios {
-  with_tool(() => {
-    command = "--seed 11 --sheet 26 --pencil g"
-    write_file("g", "d30 Marguerite’s\nd11 whale’s\n")
-    curled = run_command(command).stdout
-    expect curled.contains("d | The _____ ______ are _______ Marguerite's _____ with   |\n")
-    expect curled.contains("\n\nd30 Marguerite’s: right, eaten by Mabel\nd11 whale’s: wrong\n\n")
-    expect curled.ends_with("Eaten 13, pencilled 1, given back 0, loose 12.\n")
-
-    write_file("g", "d30 Marguerites\n")
-    bare = run_command(command).stdout
-    expect bare.contains("d | The _____ ______ are _______ ____________ _____ with   |\n")
-    expect bare.contains("\n\nd30 Marguerites: wrong\n\n")
-    expect bare.ends_with("Eaten 13, pencilled 0, given back 0, loose 13.\n")
-  })
-}
-
-test "a note tells a herd's meals in the order of its walk" with scenarios {
+test "a note tells a herd's meals in the order of its walk" {
   with_tool(() => {
     expect run_command(each("--seed 5", "--seed 5 --sheet 38")).stdout.contains("""
       The Footstool herd, six in all, made its way from Last Ripple by way of
@@ -744,7 +51,41 @@ test "a note tells a herd's meals in the order of its walk" with scenarios {
   })
 }
 
-test "only the last --ask or --pencil counts" with scenarios {
+// --- The options
+
+test "a bad number is refused" {
+  with_tool(() => {
+    result = run_command(each("--years 0", "--years -3", "--years many", "--seed 1.5"))
+    expect result.exit_code == 2 and result.stdout == "" and result.stderr.starts_with("uneaten: ")
+  })
+}
+
+test "a sheet needs a seed, and a year of that core" {
+  with_tool(() => {
+    expect_refusal("--sheet 2", 2, "--sheet needs --seed, to say which core it's from (see --help)")
+    for year in [7, 0, -1] {
+      expect_refusal(
+        "--seed 5 --years 6 --sheet {year}",
+        2,
+        "--sheet has to be a year of the core, from 1 to --years (see --help)",
+      )
+    }
+  })
+}
+
+test "--initials is in the help, needs a sheet and takes no value" {
+  with_tool(() => {
+    expect run_command("--help").stdout.contains("--initials      show each loose word's first")
+    expect_refusal("--seed 11 --initials", 2, "--initials needs --sheet (see --help)")
+    expect_refusal(
+      "--seed 11 --sheet 39 --initials=true",
+      2,
+      "--initials doesn't take a value (see --help)",
+    )
+  })
+}
+
+test "only the last --ask or --pencil counts" {
   with_tool(() => {
     write_file("first.txt", "a3 hurricane\n")
     write_file("last.txt", "b1 storm\n")

@@ -1,23 +1,30 @@
 // These tests run the real main on a simulated machine, for a book and for the options. Those of
 // sheets are in main_sheets.tests, and those of --out in main_saving.tests.
-import server/scenarios { CommandResult, read_file, run_command, write_file }
+import io
+import server/scenarios { CommandResult, read_file_bytes, run_command, write_file }
 
 with scenarios
 
 pub fn with_tool(scene: fn()) { scenarios.run(main, autostart: false, files: [], scene) }
 
-// A refusal gives its own reason, even if --out begins with a guess. It prints no sheet and saves
-// nothing.
+fn files_on_disk() -> List<(Text, List<u8>?)> {
+  io.list_names(".").map(name => (name, read_file_bytes(name)))
+}
+
+// The command gives this reason, prints nothing, and neither makes nor changes a file.
 pub fn expect_refusal(arguments: Str, exit_code: u8, reason: Str) {
+  before = files_on_disk()
+  expect run_command(arguments) == CommandResult { exit_code, stderr: "uneaten: {reason}\n" }
+  expect files_on_disk() == before
+}
+
+// The refusal is the same whatever --out names, even a file that would itself be refused.
+pub fn expect_refusal_with_any_out(arguments: Str, exit_code: u8, reason: Str) {
   write_file("old.txt", "as it was")
   write_file("kept.txt", "a3 hurricane")
   for out in ["", " --out old.txt", " --out new.txt", " --out kept.txt"] {
-    expect run_command(arguments + out)
-      == CommandResult { exit_code, stderr: "uneaten: {reason}\n" }
+    expect_refusal(arguments + out, exit_code, reason)
   }
-
-  expect read_file("old.txt") == "as it was" and read_file("new.txt") is none
-  expect read_file("kept.txt") == "a3 hurricane"
 }
 
 // --- The book
@@ -55,16 +62,22 @@ test "a note tells a herd's meals in the order of its walk" {
 
 test "a bad number is refused" {
   with_tool(() => {
-    result = run_command(each("--years 0", "--years -3", "--years many", "--seed 1.5"))
-    expect result.exit_code == 2 and result.stdout == "" and result.stderr.starts_with("uneaten: ")
+    expect_refusal("--years 0", 2, "--years: must be at least 1 (see --help)")
+    expect_refusal("--years -3", 2, "--years: must be at least 1 (see --help)")
+    expect_refusal("--years many", 2, "--years has to be an integer (see --help)")
+    expect_refusal("--seed 1.5", 2, "--seed has to be an integer (see --help)")
   })
 }
 
 test "a sheet needs a seed, and a year of that core" {
   with_tool(() => {
-    expect_refusal("--sheet 2", 2, "--sheet needs --seed, to say which core it's from (see --help)")
+    expect_refusal_with_any_out(
+      "--sheet 2",
+      2,
+      "--sheet needs --seed, to say which core it's from (see --help)",
+    )
     for year in [7, 0, -1] {
-      expect_refusal(
+      expect_refusal_with_any_out(
         "--seed 5 --years 6 --sheet {year}",
         2,
         "--sheet has to be a year of the core, from 1 to --years (see --help)",
@@ -76,8 +89,8 @@ test "a sheet needs a seed, and a year of that core" {
 test "--initials is in the help, needs a sheet and takes no value" {
   with_tool(() => {
     expect run_command("--help").stdout.contains("--initials      show each loose word's first")
-    expect_refusal("--seed 11 --initials", 2, "--initials needs --sheet (see --help)")
-    expect_refusal(
+    expect_refusal_with_any_out("--seed 11 --initials", 2, "--initials needs --sheet (see --help)")
+    expect_refusal_with_any_out(
       "--seed 11 --sheet 39 --initials=true",
       2,
       "--initials doesn't take a value (see --help)",

@@ -1,7 +1,7 @@
 // What the command saves with --out, and what it won't write over.
 import file_details
-import server/scenarios { CommandResult, read_file, read_file_bytes, run_command, write_file }
-import ./main { with_tool }
+import server/scenarios { CommandResult, read_file, run_command, write_file }
+import ./main { expect_refusal, with_tool }
 
 with scenarios
 
@@ -32,10 +32,7 @@ test "--out saves a sheet with its initials" {
 
 test "a file that can't be saved is reported" {
   with_tool(() => {
-    expect run_command("--out nowhere/core.txt") == CommandResult {
-      exit_code: 1,
-      stderr: "uneaten: \"nowhere/core.txt\": no such file or folder\n",
-    }
+    expect_refusal("--out nowhere/core.txt", 1, "\"nowhere/core.txt\": no such file or folder")
   })
 }
 
@@ -43,46 +40,47 @@ test "a file that can't be saved is reported" {
 
 test "--out can't be the file of guesses, however it's spelled and whatever it holds" {
   with_tool(() => {
-    guesses = each("a3 hurricane\n", "", "not a guess\n")
+    write_file("guesses.txt", each("a3 hurricane\n", "", "not a guess\n"))
     out = each("guesses.txt", "./guesses.txt", "guesses.txt --initials")
-    write_file("guesses.txt", guesses)
-    expect run_command("--seed 11 --sheet 39 --pencil guesses.txt --out {out}") == CommandResult {
-      exit_code: 2,
-      stderr: "uneaten: neither --out nor a redirect may write to the file that --pencil reads\n",
-    }
-
-    expect read_file("guesses.txt") == guesses
+    expect_refusal(
+      "--seed 11 --sheet 39 --pencil guesses.txt --out {out}",
+      2,
+      "neither --out nor a redirect may write to the file that --pencil reads",
+    )
   })
 }
 
 test "missing guesses are still unreadable when --out names them too" {
   with_tool(() => {
-    expect run_command("--seed 11 --sheet 39 --pencil lost.txt --out lost.txt")
-      == CommandResult { exit_code: 1, stderr: "uneaten: \"lost.txt\": no such file or folder\n" }
-    expect read_file("lost.txt") is none
+    expect_refusal(
+      "--seed 11 --sheet 39 --pencil lost.txt --out lost.txt",
+      1,
+      "\"lost.txt\": no such file or folder",
+    )
   })
 }
 
 // --- A file that begins with a guess
 
-const guesses_kept = CommandResult {
-  exit_code: 2,
-  stderr: "uneaten: --out won't replace a file that begins with a guess, in case it's your guesses\n",
+fn expect_refusal_for_first_line(arguments: Str) {
+  expect_refusal(
+    arguments,
+    2,
+    "--out won't replace a file that begins with a guess, in case it's your guesses",
+  )
 }
 
 test "--out typed for --pencil leaves the guesses as they were" {
   with_tool(() => {
     write_file("g", "\n  a3 hurricane\nb1 storm\n")
-    expect run_command("--seed 11 --sheet 39 --out g") == guesses_kept
-    expect read_file("g") == "\n  a3 hurricane\nb1 storm\n"
+    expect_refusal_for_first_line("--seed 11 --sheet 39 --out g")
   })
 }
 
 test "a book doesn't replace guesses, even if a later one is malformed" {
   with_tool(() => {
     write_file("g", "a3 hurricane\nb1 bloom or storm\n")
-    expect run_command("--seed 11 --years 1 --out g") == guesses_kept
-    expect read_file("g") == "a3 hurricane\nb1 bloom or storm\n"
+    expect_refusal_for_first_line("--seed 11 --years 1 --out g")
   })
 }
 
@@ -98,8 +96,7 @@ test "--out may be a new file, a blank one or an earlier sheet, but not a copy o
       expect read_file(out) == run_command(command).stdout
     }
 
-    expect run_command("{command} --out copy.txt") == guesses_kept
-    expect read_file("copy.txt") == "a3 hurricane\n"
+    expect_refusal_for_first_line("{command} --out copy.txt")
     expect read_file("guesses.txt") == "a3 hurricane\n"
   })
 }
@@ -165,14 +162,13 @@ test "any command replaces a file just if it doesn't begin with a guess" (
     is_read = run_command("{Command.sheet.arguments} --pencil opening.txt").exit_code == 0
     expect is_read == first.is_guess
 
-    before = concat([opening, rest.bytes])
-    write_file("old.txt", before)
+    write_file("old.txt", concat([opening, rest.bytes]))
     write_file("other.txt", "a5 orcas\n")
-    result = run_command("{command.arguments} --out old.txt")
+    saving = "{command.arguments} --out old.txt"
     if first.is_guess {
-      expect result == guesses_kept and read_file_bytes("old.txt") == before
+      expect_refusal_for_first_line(saving)
     } else {
-      expect result == CommandResult {}
+      expect run_command(saving) == CommandResult {}
       expect read_file("old.txt") == run_command(command.arguments).stdout
     }
   })

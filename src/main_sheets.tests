@@ -1,6 +1,6 @@
 // The sheets that the command prints.
 import server/scenarios { CommandResult, run_command, write_file }
-import ./main { expect_refusal, with_tool }
+import ./main { expect_refusal_with_any_out, with_tool }
 
 with scenarios
 
@@ -164,14 +164,18 @@ test "guesses that are malformed, unreadable or for no sheet are refused" {
     sheet_with = "--seed 5 --years 6 --sheet 2 --pencil"
     write_file("guesses.txt", "a5 orcas\n\ne5 the sea\n")
     write_file("binary.txt", [0xff])
-    expect_refusal("--seed 5 --pencil guesses.txt", 2, "--pencil needs --sheet (see --help)")
-    expect_refusal(
+    expect_refusal_with_any_out(
+      "--seed 5 --pencil guesses.txt",
+      2,
+      "--pencil needs --sheet (see --help)",
+    )
+    expect_refusal_with_any_out(
       "{sheet_with} guesses.txt",
       2,
       "line 3 of the guesses has to be an address and a word, as in: b14 krill",
     )
-    expect_refusal("{sheet_with} lost.txt", 1, "\"lost.txt\": no such file or folder")
-    expect_refusal("{sheet_with} binary.txt", 1, "\"binary.txt\": it isn't UTF-8 text")
+    expect_refusal_with_any_out("{sheet_with} lost.txt", 1, "\"lost.txt\": no such file or folder")
+    expect_refusal_with_any_out("{sheet_with} binary.txt", 1, "\"binary.txt\": it isn't UTF-8 text")
   })
 }
 
@@ -268,13 +272,13 @@ test "all gives back everything, and a word that was guessed too counts as penci
 
 test "only a sea pig or a herd of this core can be asked, and only for a sheet" {
   with_tool(() => {
-    expect_refusal("--seed 5 --ask Mabel", 2, "--ask needs --sheet (see --help)")
-    expect_refusal(
+    expect_refusal_with_any_out("--seed 5 --ask Mabel", 2, "--ask needs --sheet (see --help)")
+    expect_refusal_with_any_out(
       "--seed 5 --years 6 --sheet 2 --ask Mabel,Moby",
       2,
       "there's no sea pig or herd called \"Moby\" in this core",
     )
-    expect_refusal(
+    expect_refusal_with_any_out(
       "--seed 11 --sheet 2 --ask staple",
       2,
       "\"staple\" is a crab, and only sea pigs and herds can be asked",

@@ -1,73 +1,64 @@
 // The sheets that the command prints.
 import server/scenarios { CommandResult, run_command, write_file }
 import ./main { expect_refusal_with_any_out, with_tool }
+import ./sample_years {
+  SampleYear, hurricane_year, lean_year, letter_year, orca_year, orchard_year, whale_year,
+}
 
 with scenarios
 
-fn printing(page: Str) -> CommandResult { CommandResult { stdout: page + "\n" } }
+// Compares the whole sheet. It has to be the sample as the book has it, but with each of `rows` in
+// place of the row that has the same letter, and with `ending` below the note.
+fn expect_sheet(year: SampleYear, options: Str = "", rows: Str = "", ending: Str) {
+  var lines = year.text.lines().map(line => "{line}")
+  for row in rows.lines() {
+    label_width = 19
+    at = lines.find_where(
+      line => line.size > label_width and line[label_width..].starts_with(row[..3])
+    ) else panic("the sample has no such row: {row}")
+    lines[at] = lines[at][..label_width] + row
+  }
+
+  expect run_command("{year.arguments} {options}".trim())
+    == CommandResult { stdout: "{lines.join("\n")}\n\n{ending}\n" }
+}
 
 // --- A fresh sheet
 
 test "a fresh sheet has underscores in every gap, and lists the loose words" {
   with_tool(() => {
-    expect run_command("--seed 5 --years 6 --sheet 2") == printing("""
-      Core no. 5, being 6 years of the deep seabed
+    expect_sheet(
+      orca_year,
+      rows: """
+        a | The _____ ______ their ________ to _____ and the       |
+        b | ________ _______ ____ of the _______                   |
+        e | The ___ ______ with _____ the _______ ______ and they  |
+        f | roasted an __ on the ___ until the ___ objected.       |
+        """,
+      ending: """
+        Loose words, by width:
+           2: ox
+           3: ice ice sea
+           4: most
+           5: cold, hunt, orcas
+           6: froze, smoked taught
+           7: dropped harbour lesson.
+           8: children children
+        Still to ask: Mabel, Elsie, Hester, Sorrel, Una, Hob, Pudge, Damson, Ned, Wick
+        and Myrtle.
 
-      YEAR 2               +-....:....1....:....2....:....3....:....4....:....5....-+
-      Jul Clinker Bank   a | The _____ ______ their ________ to _____ and the       |
-                         b | ________ _______ ____ of the _______                   |
-      Apr Cold Saucer    c | The salmon smelled home from a thousand miles off, and |
-                         d | some were so glad that they forgot about the seals.    |
-      Jan Great Dimple   e | The ___ ______ with _____ the _______ ______ and they  |
-                         f | roasted an __ on the ___ until the ___ objected.       |
-                           +--------------------------------------------------------+
-        Current from the north. Of 55 words, 39 remain. I measured each gap, which is
-        a way of listening.
-        - The Mitten herd, four of them, kept to Great Dimple. It ate eight words at
-          Great Dimple.
-        - The Footstool herd, five strong, tiptoed from Flour Reach by way of Long
-          Ooze to Clinker Bank. It ate five words at Clinker Bank.
-        - The Candle herd, five strong, walked from Flour Reach by way of Long Ooze
-          to Clinker Bank. It ate three words at Clinker Bank.
-
-      Loose words, by width:
-         2: ox
-         3: ice ice sea
-         4: most
-         5: cold, hunt, orcas
-         6: froze, smoked taught
-         7: dropped harbour lesson.
-         8: children children
-      Still to ask: Mabel, Elsie, Hester, Sorrel, Una, Hob, Pudge, Damson, Ned, Wick
-      and Myrtle.
-
-      Eaten 16, pencilled 0, given back 0, loose 16.
-      """)
+        Eaten 16, pencilled 0, given back 0, loose 16.
+        """,
+    )
   })
 }
 
 test "a lean year is whole from the start" {
   with_tool(() => {
-    expect run_command("--seed 5 --years 6 --sheet 5") == printing("""
-      Core no. 5, being 6 years of the deep seabed
-
-      YEAR 5               +-....:....1....:....2....:....3....:....4....:....5....-+
-      Aug Sea Pen Row    a | A cloud went over that did not resemble anything. It   |
-                         b | was followed at an interval by a similar cloud.        |
-                           +--------------------------------------------------------+
-        Current from the north-east. We know more about this year than anyone could
-        wish.
-        - The Mitten herd, four in all, trudged from Pale Furrow to Widow's Apron. It
-          dozed among the great bones. Elsie died, being old.
-        - The Footstool herd, four strong, stayed at Pale Furrow.
-        - The Candle herd, three in all, did not stir from Cable Crossing. Wick died,
-          being old.
-        - The Inkwell herd, three strong, stayed at Pale Furrow.
-        - The Doorknob herd, three of them, stood facing the current at Pale Furrow.
-        - The Bolster herd, four strong, trudged from Pale Furrow to Great Dimple.
-
-      Eaten 0, pencilled 0, given back 0, loose 0. The year is whole.
-      """)
+    expect_sheet(
+      lean_year,
+      ending: "Eaten 0, pencilled 0, given back 0, loose 0. The year is whole.",
+    )
   })
 }
 
@@ -79,29 +70,16 @@ test "guesses are marked in order, and only the last in each gap counts" {
       "guesses.txt",
       "a5 orcas\ne9 frozen\ne25 Cold\n\nf12 ax\nc5 salmon\ne31 sandbar\nf13 ox.\nb30 seal\na10 orcas\nz1 whale\n",
     )
-    expect run_command(
-      "--seed 5 --years 6 --sheet 2 --ask MABEL,footstool,Jasper --pencil guesses.txt"
-    )
-      == printing("""
-        Core no. 5, being 6 years of the deep seabed
-
-        YEAR 2               +-....:....1....:....2....:....3....:....4....:....5....-+
-        Jul Clinker Bank   a | The orcas taught their children to _____ and the       |
-                           b | children _______ ____ of the lesson.                   |
-        Apr Cold Saucer    c | The salmon smelled home from a thousand miles off, and |
-                           d | some were so glad that they forgot about the seals.    |
-        Jan Great Dimple   e | The sea ______ with cold, the _______ froze, and they  |
-                           f | roasted an ox on the ___ until the ___ objected.       |
-                             +--------------------------------------------------------+
-          Current from the north. Of 55 words, 39 remain. I measured each gap, which is
-          a way of listening.
-          - The Mitten herd, four of them, kept to Great Dimple. It ate eight words at
-            Great Dimple.
-          - The Footstool herd, five strong, tiptoed from Flour Reach by way of Long
-            Ooze to Clinker Bank. It ate five words at Clinker Bank.
-          - The Candle herd, five strong, walked from Flour Reach by way of Long Ooze
-            to Clinker Bank. It ate three words at Clinker Bank.
-
+    expect_sheet(
+      orca_year,
+      "--ask MABEL,footstool,Jasper --pencil guesses.txt",
+      rows: """
+        a | The orcas taught their children to _____ and the       |
+        b | children _______ ____ of the lesson.                   |
+        e | The sea ______ with cold, the _______ froze, and they  |
+        f | roasted an ox on the ___ until the ___ objected.       |
+        """,
+      ending: """
         a5 orcas: right, eaten by Pudge
         e9 frozen: wrong
         e21 Cold: right, eaten by Hester
@@ -121,7 +99,8 @@ test "guesses are marked in order, and only the last in each gap counts" {
         Still to ask: Elsie, Hester, Sorrel, Ned, Wick and Myrtle.
 
         Eaten 16, pencilled 3, given back 6, loose 7.
-        """)
+        """,
+    )
   })
 }
 
@@ -183,90 +162,57 @@ test "guesses that are malformed, unreadable or for no sheet are refused" {
 
 test "a herd gives back for those who died or left it, and a new herd has nothing" {
   with_tool(() => {
-    expect run_command("--seed 5 --years 6 --sheet 3 --ask Inkwell,candle") == printing("""
-      Core no. 5, being 6 years of the deep seabed
+    expect_sheet(
+      whale_year,
+      "--ask Inkwell,candle",
+      rows: """
+        a | All ____ winter ___ family swam at ___ pace, _______   |
+        b | her __ _____ __ ________ __ _ ______ ____ _______ she  |
+        c | _____ them __ _____ They ______ __ _ ____ _____ ___    |
+        d | last _____ had blown ____ __ _ ______ ____ _______     |
+        e | rainbow, and then, slowly, the oldest whale ______     |
+        f | ___________ began her longest _____ taking ____ her    |
+        g | ______ _____ __ ______ _____ barrels __ golden ____ a  |
+        h | _____ __ big __ a _____ every ____ ___ knew.           |
+        """,
+      ending: """
+        Loose words, by width:
+           1: a a a
+           2: On as as as by in of of to to
+           3: her her her she
+           4: away cold oil, ring song that wet, with
+           5: asked boat, dive, forty heart spout stop. turns until years
+           6: alive, bright krill, ninety small, stayed
+           7: lifting morning perfect
+           8: breathe.
+          11: Marguerite,
+        Still to ask: Mabel, Elsie, Hester, Sorrel, Enid, Una, Hob, Pudge and Damson.
 
-      YEAR 3               +-....:....1....:....2....:....3....:....4....:....5....-+
-      Mar Widow's Apron  a | All ____ winter ___ family swam at ___ pace, _______   |
-                         b | her __ _____ __ ________ __ _ ______ ____ _______ she  |
-                         c | _____ them __ _____ They ______ __ _ ____ _____ ___    |
-                         d | last _____ had blown ____ __ _ ______ ____ _______     |
-                         e | rainbow, and then, slowly, the oldest whale ______     |
-                         f | ___________ began her longest _____ taking ____ her    |
-                         g | ______ _____ __ ______ _____ barrels __ golden ____ a  |
-                         h | _____ __ big __ a _____ every ____ ___ knew.           |
-                           +--------------------------------------------------------+
-        Current from the east. Of 78 words, four remain. I have sieved this layer
-        three times. It is the greatest feast in the core, and whatever it was, I
-        believe they were happy.
-        - The Mitten herd, four strong, tiptoed from Great Dimple to Widow's Apron.
-          It ate 20 words at Widow's Apron. Jasper was born to Elsie. Nib was born to
-          Hester. Bodkin was born to Sorrel. At Widow's Apron the herd divided, very
-          politely: Hester took Jasper and Nib, and I have called them the Inkwell
-          herd.
-        - The Footstool herd, five strong, tiptoed from Clinker Bank by way of Little
-          Dimple to Widow's Apron. It ate 26 words at Widow's Apron. Otto was born to
-          Enid. Hazel was born to Una. Medlar was born to Pudge. Damson grew old and
-          stopped. At Widow's Apron the herd divided: Enid took Una and Otto, and I
-          have called them the Doorknob herd.
-        - The Candle herd, five in all, ambled from Clinker Bank by way of Little
-          Dimple to Widow's Apron. It ate 28 words at Widow's Apron. Ned grew old and
-          stopped. Maud was born to Basil. Radish was born to Wick. Tuppence was born
-          to Myrtle. At Widow's Apron the herd divided, without ill feeling: Myrtle
-          took Maud and Tuppence, and I have called them the Bolster herd.
-
-      Loose words, by width:
-         1: a a a
-         2: On as as as by in of of to to
-         3: her her her she
-         4: away cold oil, ring song that wet, with
-         5: asked boat, dive, forty heart spout stop. turns until years
-         6: alive, bright krill, ninety small, stayed
-         7: lifting morning perfect
-         8: breathe.
-        11: Marguerite,
-      Still to ask: Mabel, Elsie, Hester, Sorrel, Enid, Una, Hob, Pudge and Damson.
-
-      Eaten 74, pencilled 0, given back 28, loose 46.
-      """)
+        Eaten 74, pencilled 0, given back 28, loose 46.
+        """,
+    )
   })
 }
 
 test "all gives back everything, and a word that was guessed too counts as pencilled" {
   with_tool(() => {
     write_file("guesses.txt", "a16 marigold\nd39 tide\n")
-    expect run_command("--seed 5 --years 6 --sheet 4 --ask all --pencil guesses.txt")
-      == printing("""
-        Core no. 5, being 6 years of the deep seabed
-
-        YEAR 4               +-....:....1....:....2....:....3....:....4....:....5....-+
-        Jun Pale Furrow    a | Someone on the Marigold read a letter twice, tore it   |
-                           b | small, and threw it after the cherries it came with.   |
-        May Second Thought c | A young humpback mistook a sandbar for the way home.   |
-                           d | The village pushed all night, and the ebb took it      |
-                           e | anyway.                                                |
-                             +--------------------------------------------------------+
-          Current from the south-west. Of 41 words, 28 remain.
-          - The Mitten herd, four of them, tiptoed from Widow's Apron by way of Second
-            Thought to Pale Furrow. It ate three words at Second Thought.
-          - The Footstool herd, four of them, plodded from Widow's Apron to Pale
-            Furrow. It ate four words at Pale Furrow. Hob died, full of years. Gruel
-            was born to Pudge.
-          - The Candle herd, four strong, toiled from Widow's Apron by way of Second
-            Thought and Pale Furrow to Cable Crossing. It ate one word at Second
-            Thought and two words at Pale Furrow. Basil died quietly of age.
-          - The Inkwell herd, three in all, ambled from Widow's Apron to Pale Furrow.
-          - The Doorknob herd, three in all, plodded from Widow's Apron by way of Great
-            Dimple to Pale Furrow.
-          - The Bolster herd, three strong, trudged from Widow's Apron by way of Second
-            Thought to Pale Furrow. It ate one word at Second Thought and two words at
-            Pale Furrow. Tansy was born to Myrtle.
-
+    expect_sheet(
+      letter_year,
+      "--ask all --pencil guesses.txt",
+      rows: """
+        a | Someone on the Marigold read a letter twice, tore it   |
+        b | small, and threw it after the cherries it came with.   |
+        c | A young humpback mistook a sandbar for the way home.   |
+        d | The village pushed all night, and the ebb took it      |
+        """,
+      ending: """
         a16 marigold: right, eaten by Pudge
         d39 tide: wrong
 
         Eaten 13, pencilled 1, given back 12, loose 0. The year is whole.
-        """)
+        """,
+    )
   })
 }
 
@@ -290,105 +236,67 @@ test "only a sea pig or a herd of this core can be asked, and only for a sheet" 
 
 test "--initials begins each loose word's gap with its first letter" {
   with_tool(() => {
-    expect run_command("--seed 11 --sheet 39 --initials") == printing("""
-      Core no. 11, being 40 years of the deep seabed
+    expect_sheet(
+      hurricane_year,
+      "--initials",
+      rows: """
+        a | A h________ s______ the s__ to the r_____ and a s_____ |
+        b | b____ came, l___ and s_____ like p_____                |
+        """,
+      ending: """
+        Loose words, by width:
+           3: sea
+           4: late
+           5: bloom
+           6: plums. roots, second sweet,
+           7: stirred
+           9: hurricane
+        Still to ask: Elsie, Tuppence, Agnes, Mungo and Posy.
 
-      YEAR 39              +-....:....1....:....2....:....3....:....4....:....5....-+
-      Oct Sea Pen Row    a | A h________ s______ the s__ to the r_____ and a s_____ |
-                         b | b____ came, l___ and s_____ like p_____                |
-      Aug Sea Pen Row    c | The flying fish had a wonderful season, apart from     |
-                         d | those who met the frigatebirds on the way up.          |
-                           +--------------------------------------------------------+
-        Current from the north-west. Of 36 words, 27 remain.
-        - The Doorknob herd, a pair, spent the year at Far Pillow.
-        - The Bonnet herd, just the two of them, plodded from Pale Furrow by way of
-          Great Dimple and Little Dimple to Sea Pen Row. It ate four words at Sea Pen
-          Row. The crab Staple no longer fitted under Tuppence, and walked off.
-          Tuppence died, being old. At Sea Pen Row the herd fell in with the Bobbin
-          herd, and was counted with them afterwards.
-        - The Bobbin herd, four strong, toiled from Widow's Apron by way of Little
-          Dimple to Sea Pen Row. It ate five words at Sea Pen Row. Burdock was born
-          to Mungo. At Sea Pen Row, Posy sheltered a young crab, perhaps without
-          noticing. I call it Nettle.
-
-      Loose words, by width:
-         3: sea
-         4: late
-         5: bloom
-         6: plums. roots, second sweet,
-         7: stirred
-         9: hurricane
-      Still to ask: Elsie, Tuppence, Agnes, Mungo and Posy.
-
-      Eaten 9, pencilled 0, given back 0, loose 9.
-      """)
+        Eaten 9, pencilled 0, given back 0, loose 9.
+        """,
+    )
   })
 }
 
 test "without --initials, no gap has a letter" {
   with_tool(() => {
     write_file("guesses.txt", "a3 hurricane\n")
-    expect run_command("--seed 11 --sheet 39 --pencil guesses.txt") == printing("""
-      Core no. 11, being 40 years of the deep seabed
+    expect_sheet(
+      hurricane_year,
+      "--pencil guesses.txt",
+      rows: """
+        a | A hurricane _______ the ___ to the ______ and a ______ |
+        b | _____ came, ____ and ______ like ______                |
+        """,
+      ending: """
+        a3 hurricane: right, eaten by Mungo
 
-      YEAR 39              +-....:....1....:....2....:....3....:....4....:....5....-+
-      Oct Sea Pen Row    a | A hurricane _______ the ___ to the ______ and a ______ |
-                         b | _____ came, ____ and ______ like ______                |
-      Aug Sea Pen Row    c | The flying fish had a wonderful season, apart from     |
-                         d | those who met the frigatebirds on the way up.          |
-                           +--------------------------------------------------------+
-        Current from the north-west. Of 36 words, 27 remain.
-        - The Doorknob herd, a pair, spent the year at Far Pillow.
-        - The Bonnet herd, just the two of them, plodded from Pale Furrow by way of
-          Great Dimple and Little Dimple to Sea Pen Row. It ate four words at Sea Pen
-          Row. The crab Staple no longer fitted under Tuppence, and walked off.
-          Tuppence died, being old. At Sea Pen Row the herd fell in with the Bobbin
-          herd, and was counted with them afterwards.
-        - The Bobbin herd, four strong, toiled from Widow's Apron by way of Little
-          Dimple to Sea Pen Row. It ate five words at Sea Pen Row. Burdock was born
-          to Mungo. At Sea Pen Row, Posy sheltered a young crab, perhaps without
-          noticing. I call it Nettle.
+        Loose words, by width:
+           3: sea
+           4: late
+           5: bloom
+           6: plums. roots, second sweet,
+           7: stirred
+        Still to ask: Elsie, Tuppence, Agnes and Posy.
 
-      a3 hurricane: right, eaten by Mungo
-
-      Loose words, by width:
-         3: sea
-         4: late
-         5: bloom
-         6: plums. roots, second sweet,
-         7: stirred
-      Still to ask: Elsie, Tuppence, Agnes and Posy.
-
-      Eaten 9, pencilled 1, given back 0, loose 8.
-      """)
+        Eaten 9, pencilled 1, given back 0, loose 8.
+        """,
+    )
   })
 }
 
 test "a wrongly guessed gap shows its initial, which isn't a right guess itself" {
   with_tool(() => {
     write_file("guesses.txt", "a3 hurricane\nb1 storm\na25 s\n")
-    expect run_command("--seed 11 --sheet 39 --ask Tuppence --pencil guesses.txt --initials")
-      == printing("""
-        Core no. 11, being 40 years of the deep seabed
-
-        YEAR 39              +-....:....1....:....2....:....3....:....4....:....5....-+
-        Oct Sea Pen Row    a | A hurricane s______ the s__ to the r_____ and a s_____ |
-                           b | b____ came, late and s_____ like plums.                |
-        Aug Sea Pen Row    c | The flying fish had a wonderful season, apart from     |
-                           d | those who met the frigatebirds on the way up.          |
-                             +--------------------------------------------------------+
-          Current from the north-west. Of 36 words, 27 remain.
-          - The Doorknob herd, a pair, spent the year at Far Pillow.
-          - The Bonnet herd, just the two of them, plodded from Pale Furrow by way of
-            Great Dimple and Little Dimple to Sea Pen Row. It ate four words at Sea Pen
-            Row. The crab Staple no longer fitted under Tuppence, and walked off.
-            Tuppence died, being old. At Sea Pen Row the herd fell in with the Bobbin
-            herd, and was counted with them afterwards.
-          - The Bobbin herd, four strong, toiled from Widow's Apron by way of Little
-            Dimple to Sea Pen Row. It ate five words at Sea Pen Row. Burdock was born
-            to Mungo. At Sea Pen Row, Posy sheltered a young crab, perhaps without
-            noticing. I call it Nettle.
-
+    expect_sheet(
+      hurricane_year,
+      "--ask Tuppence --pencil guesses.txt --initials",
+      rows: """
+        a | A hurricane s______ the s__ to the r_____ and a s_____ |
+        b | b____ came, late and s_____ like plums.                |
+        """,
+      ending: """
         a3 hurricane: right, eaten by Mungo
         b1 storm: wrong
         a25 s: wrong
@@ -401,82 +309,60 @@ test "a wrongly guessed gap shows its initial, which isn't a right guess itself"
         Still to ask: Elsie, Agnes and Posy.
 
         Eaten 9, pencilled 1, given back 2, loose 6.
-        """)
+        """,
+    )
   })
 }
 
 test "an initial is capital or small, as it fell" {
   with_tool(() => {
-    expect run_command("--seed 5 --years 6 --sheet 4 --initials") == printing("""
-      Core no. 5, being 6 years of the deep seabed
+    expect_sheet(
+      letter_year,
+      "--initials",
+      rows: """
+        a | Someone on the M_______ r___ a l_____ twice, t___ it   |
+        b | s_____ and t____ it after the c_______ it c___ with.   |
+        c | A young h_______ mistook a s______ for the way h____   |
+        d | The v______ pushed all night, and the e__ took it      |
+        """,
+      ending: """
+        Loose words, by width:
+           3: ebb
+           4: came read tore
+           5: home. threw
+           6: letter small,
+           7: sandbar village
+           8: Marigold cherries humpback
+        Still to ask: Mabel, Sorrel, Hob, Pudge, Moll, Basil, Myrtle, Bodkin, Hazel,
+        Medlar, Maud, Radish and Tuppence.
 
-      YEAR 4               +-....:....1....:....2....:....3....:....4....:....5....-+
-      Jun Pale Furrow    a | Someone on the M_______ r___ a l_____ twice, t___ it   |
-                         b | s_____ and t____ it after the c_______ it c___ with.   |
-      May Second Thought c | A young h_______ mistook a s______ for the way h____   |
-                         d | The v______ pushed all night, and the e__ took it      |
-                         e | anyway.                                                |
-                           +--------------------------------------------------------+
-        Current from the south-west. Of 41 words, 28 remain.
-        - The Mitten herd, four of them, tiptoed from Widow's Apron by way of Second
-          Thought to Pale Furrow. It ate three words at Second Thought.
-        - The Footstool herd, four of them, plodded from Widow's Apron to Pale
-          Furrow. It ate four words at Pale Furrow. Hob died, full of years. Gruel
-          was born to Pudge.
-        - The Candle herd, four strong, toiled from Widow's Apron by way of Second
-          Thought and Pale Furrow to Cable Crossing. It ate one word at Second
-          Thought and two words at Pale Furrow. Basil died quietly of age.
-        - The Inkwell herd, three in all, ambled from Widow's Apron to Pale Furrow.
-        - The Doorknob herd, three in all, plodded from Widow's Apron by way of Great
-          Dimple to Pale Furrow.
-        - The Bolster herd, three strong, trudged from Widow's Apron by way of Second
-          Thought to Pale Furrow. It ate one word at Second Thought and two words at
-          Pale Furrow. Tansy was born to Myrtle.
-
-      Loose words, by width:
-         3: ebb
-         4: came read tore
-         5: home. threw
-         6: letter small,
-         7: sandbar village
-         8: Marigold cherries humpback
-      Still to ask: Mabel, Sorrel, Hob, Pudge, Moll, Basil, Myrtle, Bodkin, Hazel,
-      Medlar, Maud, Radish and Tuppence.
-
-      Eaten 13, pencilled 0, given back 0, loose 13.
-      """)
+        Eaten 13, pencilled 0, given back 0, loose 13.
+        """,
+    )
   })
 }
 
 test "words that are given back are whole, and the rest have initials" {
   with_tool(() => {
-    expect run_command("--seed 2 --years 200 --sheet 99 --ask teapot-2 --initials") == printing("""
-      Core no. 2, being 200 years of the deep seabed
+    expect_sheet(
+      orchard_year,
+      "--ask teapot-2 --initials",
+      rows: """
+        a | A cloud of locusts set out for a warmer country and    |
+        b | misjudged the width of the water.                      |
+        c | The river broke its banks and sent us an o_______ with |
+        d | the b______ still on it and a surprised h___           |
+        """,
+      ending: """
+        Loose words, by width:
+           4: hen.
+           7: blossom
+           8: orchard,
+        Still to ask: Pippin-2, Muffin-2 and Tilly-2.
 
-      YEAR 99              +-....:....1....:....2....:....3....:....4....:....5....-+
-      Sep Worm Script    a | A cloud of locusts set out for a warmer country and    |
-                         b | misjudged the width of the water.                      |
-      May Quiet Corner   c | The river broke its banks and sent us an o_______ with |
-                         d | the b______ still on it and a surprised h___           |
-                           +--------------------------------------------------------+
-        Current from the west. Of 37 words, 30 remain.
-        - The Teapot-2 herd, four strong, walked from Clinker Bank to Worm Script. It
-          ate four words at Worm Script. The crab Prickle-3 outgrew Hester-2, and
-          went to seek its fortune. Crumpet-2 was born to Ida-2.
-        - The Saltcellar-2 herd, six of them, spent the year at Far Pillow.
-        - The Slipper-2 herd, three of them, came in from the unsurveyed dark, and
-          walked from Lost Anchor by way of Glass Garden, Great Dimple and Cable
-          Crossing to Quiet Corner. It ate three words at Quiet Corner. Quince-2 was
-          born to Pippin-2.
-
-      Loose words, by width:
-         4: hen.
-         7: blossom
-         8: orchard,
-      Still to ask: Pippin-2, Muffin-2 and Tilly-2.
-
-      Eaten 7, pencilled 0, given back 4, loose 3.
-      """)
+        Eaten 7, pencilled 0, given back 4, loose 3.
+        """,
+    )
   })
 }
 

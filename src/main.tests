@@ -60,6 +60,14 @@ test "a note tells a herd's meals in the order of its walk" {
 
 // --- The options
 
+test "-s and -y are short for --seed and --years, and a seed may be negative" {
+  with_tool(() => {
+    result = run_command("-s -4 -y 1")
+    expect result.stdout.contains("Core no. -4, being 1 year of the deep seabed")
+    expect result == run_command("--seed -4 --years 1")
+  })
+}
+
 test "a bad number is refused" {
   with_tool(() => {
     expect_refusal("--years 0", 2, "--years: must be at least 1 (see --help)")

@@ -30,6 +30,14 @@ test "--out saves a sheet with its initials" {
   })
 }
 
+test "-o is short for --out" {
+  with_tool(() => {
+    write_file("old.txt", "\n \n")
+    expect run_command("--seed 11 --sheet 39 -o old.txt") == CommandResult {}
+    expect read_file("old.txt") == run_command("--seed 11 --sheet 39").stdout
+  })
+}
+
 test "a file that can't be saved is reported" {
   with_tool(() => {
     expect_refusal("--out nowhere/core.txt", 1, "\"nowhere/core.txt\": no such file or folder")
@@ -81,6 +89,22 @@ test "a book doesn't replace guesses, even if a later one is malformed" {
   with_tool(() => {
     write_file("g", "a3 hurricane\nb1 bloom or storm\n")
     expect_refusal_for_first_line("--seed 11 --years 1 --out g")
+  })
+}
+
+test "a bad name is reported first, then missing guesses, and only then what --out holds" {
+  with_tool(() => {
+    write_file("g", "a3 hurricane\n")
+    expect_refusal(
+      "--seed 11 --sheet 39 --ask staple --pencil lost.txt --out g",
+      2,
+      "\"staple\" is a crab, and only sea pigs and herds can be asked",
+    )
+    expect_refusal(
+      "--seed 11 --sheet 39 --pencil lost.txt --out g",
+      1,
+      "\"lost.txt\": no such file or folder",
+    )
   })
 }
 

@@ -1,6 +1,6 @@
 // The sheets that the command prints.
 import server/scenarios { CommandResult, run_command, write_file }
-import ./main { expect_refusal_with_any_out, with_tool }
+import ./main { expect_refusal, expect_refusal_with_any_out, with_tool }
 import ./sample_years {
   SampleYear, hurricane_year, lean_year, letter_year, orca_year, orchard_year, whale_year,
 }
@@ -121,6 +121,55 @@ test "a wrong guess rubs out an earlier right one, and every stray guess is mark
   })
 }
 
+test "guesses may have a byte-order mark, Windows line ends, tabs and spare marks" {
+  with_tool(() => {
+    write_file(
+      "g",
+      "\u{feff}a5 orcas\r\n\r\n  e021\tCOLD.,\r\na04 The\r\na99999999999999999999 ox\r\na9 seals\r\n",
+    )
+    expect_sheet(
+      orca_year,
+      "--pencil g",
+      rows: """
+        a | The _____ ______ their ________ to _____ and the       |
+        b | ________ _______ ____ of the _______                   |
+        e | The ___ ______ with cold, the _______ ______ and they  |
+        f | roasted an __ on the ___ until the ___ objected.       |
+        """,
+      ending: """
+        e21 COLD.,: right, eaten by Hester
+        a04 The: no gap there
+        a99999999999999999999 ox: no gap there
+        a5 seals: wrong
+
+        Loose words, by width:
+           2: ox
+           3: ice ice sea
+           4: most
+           5: hunt, orcas
+           6: froze, smoked taught
+           7: dropped harbour lesson.
+           8: children children
+        Still to ask: Mabel, Elsie, Hester, Sorrel, Una, Hob, Pudge, Damson, Ned, Wick
+        and Myrtle.
+
+        Eaten 16, pencilled 1, given back 0, loose 15.
+        """,
+    )
+  })
+}
+
+test "an address with a capital is refused, and so is a saved sheet that's given as guesses" {
+  with_tool(() => {
+    reason = "of the guesses has to be an address and a word, as in: b14 krill"
+    write_file("g", "b1 bloom\nA3 hurricane\n")
+    expect_refusal("--seed 11 --sheet 39 --pencil g", 2, "line 2 {reason}")
+
+    expect run_command("--seed 11 --sheet 39 -o old.txt") == CommandResult {}
+    expect_refusal("--seed 11 --sheet 39 --pencil old.txt", 2, "line 1 {reason}")
+  })
+}
+
 test "a guess with a curly apostrophe is right, and one with none is wrong" {
   with_tool(() => {
     command = "--seed 11 --sheet 26 --pencil g"
@@ -211,6 +260,33 @@ test "all gives back everything, and a word that was guessed too counts as penci
         d39 tide: wrong
 
         Eaten 13, pencilled 1, given back 12, loose 0. The year is whole.
+        """,
+    )
+  })
+}
+
+test "the last --ask and the last --pencil make the sheet, with spaces around the names" {
+  with_tool(() => {
+    write_file("first.txt", "a3 hurricane\n")
+    write_file("last.txt", "b1 bloom\n")
+    expect_sheet(
+      hurricane_year,
+      "--ask Mungo --pencil first.txt --ask ' elsie , Posy ' --pencil last.txt",
+      rows: """
+        a | A _________ stirred the ___ to the roots, and a second |
+        b | bloom came, ____ and ______ like ______                |
+        """,
+      ending: """
+        b1 bloom: right, eaten by Posy
+
+        Loose words, by width:
+           3: sea
+           4: late
+           6: plums. sweet,
+           9: hurricane
+        Still to ask: Tuppence, Agnes and Mungo.
+
+        Eaten 9, pencilled 1, given back 3, loose 5.
         """,
     )
   })

@@ -58,19 +58,37 @@ fn line_letter(index: Size) -> Char {
   Char("abcdefghijklmnopqrstuvwxyz"[index])
 }
 
-fn Line.mud(self) -> Text {
-  // Each word, or its gap, starts at its column, with a space before the next.
-  claim result.size == max(@column_of(@words.size) - 2, 0)
-  claim every at, word in @words {
-    appears_at(result.bytes, word.remains().bytes, @column_of(at) - 1)
-  }
+// A line as it's drawn. Each word has a cell, which holds the word or whatever stands in its gap.
+data Row { label: Text, cells: List<Text> }
 
-  claim every at in 1..@words.size { result[@column_of(at) - 2] == ' ' }
-
-  @words.map(word => word.remains()).join(" ")
+spec fn Row.fits(self, line: Line) -> Bool {
+  @label == line.label
+    and @cells.size == line.words.size
+    and every at, word in line.words { @cells[at].size == word.text.size }
 }
 
-fn Line.row(self, index: Size) -> Text {
+fn Row.mud(self) -> Text {
+  // Each word, or its gap, starts at its column, with a space before the next.
+  claim every line: Line {
+    if @fits(line) { result.size == max(line.column_of(@cells.size) - 2, 0) }
+  }
+
+  claim every line: Line {
+    if @fits(line) {
+      every at, cell in @cells { appears_at(result.bytes, cell.bytes, line.column_of(at) - 1) }
+    }
+  }
+
+  claim every line: Line {
+    if @fits(line) {
+      every at in 1..@cells.size { result[line.column_of(at) - 2] == ' ' }
+    }
+  }
+
+  @cells.join(" ")
+}
+
+fn Row.text(self, index: Size) -> Text {
   claim result.contains("{line_letter(index)} | {@mud()}")
 
   "{@label.pad_end(margin_width)}{line_letter(index)} | {@mud().pad_end(mud_width)} |\n"
@@ -84,31 +102,44 @@ fn bottom_edge() -> Text {
   " ".repeat(margin_width) + "  +-" + "-".repeat(mud_width) + "-+\n"
 }
 
-pub fn draw(year_number: Int, layer: Layer) -> Text {
-  // Between the edges is each line, once and in order, beside the letter that its addresses have.
-  claim result.bytes
-    == top_edge(year_number).bytes
-      + range_list(0, lay_out(layer).size).flat_map(at => lay_out(layer)[at].row(at).bytes)
-      + bottom_edge().bytes
-
-  draw_lines(year_number, lay_out(layer))
+// Between the edges is each row, once and in order, beside the letter that its addresses have.
+spec fn drawing_of(year_number: Int, rows: [Row]) -> [u8] {
+  top_edge(year_number).bytes
+    + range_list(0, rows.size).flat_map(at => rows[at].text(at).bytes)
+    + bottom_edge().bytes
 }
 
-fn draw_lines(year_number: Int, lines: [Line]) -> Text {
-  claim result.bytes
-    == top_edge(year_number).bytes
-      + range_list(0, lines.size).flat_map(at => lines[at].row(at).bytes)
-      + bottom_edge().bytes
+fn draw_rows(year_number: Int, rows: [Row]) -> Text {
+  claim result.bytes == drawing_of(year_number, rows)
 
   var drawing = top_edge(year_number)
   spec top = drawing.bytes
-  for index, line in lines {
-    invariant drawing.bytes == top + range_list(0, index).flat_map(at => lines[at].row(at).bytes)
+  for index, row in rows {
+    invariant drawing.bytes == top + range_list(0, index).flat_map(at => rows[at].text(at).bytes)
 
-    drawing.add(line.row(index))
+    drawing.add(row.text(index))
   }
 
   drawing + bottom_edge()
+}
+
+// Draws a layer as the book has it.
+pub fn draw(year_number: Int, layer: Layer) -> Text {
+  claim result.bytes == drawing_of(year_number, book_rows(layer))
+
+  draw_rows(year_number, book_rows(layer))
+}
+
+fn book_rows(layer: Layer) -> List<Row> {
+  // Each line has a row, which shows what remains of each of its words.
+  claim result.size == lay_out(layer).size
+  claim every index, line in lay_out(layer) {
+    result[index].fits(line)
+      and every at, word in line.words { result[index].cells[at] == word.remains() }
+  }
+
+  lay_out(layer)
+    .map(line => Row { label: line.label, cells: line.words.map(word => word.remains()) })
 }
 
 // An eaten word, and where its gap is. Lines count from 0, and columns from 1, as the ruler does.
@@ -173,48 +204,42 @@ pub fn draw_filled(
   restored: [Credit],
   with_initials: Bool,
 ) -> Text {
-  // Between the edges is each filled line, once and in order.
-  spec lines = filled_lines(layer, restored, with_initials)
-  claim result.bytes
-    == top_edge(year_number).bytes
-      + range_list(0, lines.size).flat_map(at => lines[at].row(at).bytes)
-      + bottom_edge().bytes
+  claim result.bytes == drawing_of(year_number, filled_rows(layer, restored, with_initials))
 
-  draw_lines(year_number, filled_lines(layer, restored, with_initials))
+  draw_rows(year_number, filled_rows(layer, restored, with_initials))
 }
 
-fn filled_lines(layer: Layer, restored: [Credit], with_initials: Bool) -> List<Line> {
+fn filled_rows(layer: Layer, restored: [Credit], with_initials: Bool) -> List<Row> {
   claim result.size == lay_out(layer).size
-  claim every index, line in result {
-    line.is_filling_of(lay_out(layer)[index], index, restored, with_initials)
+  claim every index, row in result {
+    is_filling(row, lay_out(layer)[index], index, restored, with_initials)
   }
 
   // Whatever hints it has, a loose word is never drawn whole: its gap has an underscore.
-  claim every index, fallen in lay_out(layer) {
-    every at, word in fallen.words {
-      if word.eater is not none and not has_address(restored, index, fallen.column_of(at)) {
-        result[index].words[at].text.bytes.has('_')
+  claim every index, line in lay_out(layer) {
+    every at, word in line.words {
+      if word.eater is not none and not has_address(restored, index, line.column_of(at)) {
+        result[index].cells[at].bytes.has('_')
       }
     }
   }
 
-  var lines = lay_out(layer)
-  for index, edit line in lines { line.fill(index, restored, with_initials) }
-  lines
+  lines = lay_out(layer)
+  List.filled_by(lines.size, index => fill(lines[index], index, restored, with_initials))
 }
 
-// Each place on the line shows the word that fell there, if that's uneaten or its address is among
-// the restored, and otherwise just as many underscores, but for the initial of a word that has
-// more than one character.
-spec fn Line.is_filling_of(
-  self,
-  fallen: Line,
+// Each cell shows the word that fell there, if that's uneaten or its address is among the restored,
+// and otherwise just as many underscores, but for the initial of a word that has more than one
+// character.
+spec fn is_filling(
+  row: Row,
+  line: Line,
   index: Int,
   restored: [Credit],
   with_initials: Bool,
 ) -> Bool {
-  @label == fallen.label and @words.size == fallen.words.size and every at, word in fallen.words {
-    shows(@words[at], word, has_address(restored, index, fallen.column_of(at)), with_initials)
+  row.fits(line) and every at, word in line.words {
+    shows(row.cells[at], word, has_address(restored, index, line.column_of(at)), with_initials)
   }
 }
 
@@ -222,38 +247,35 @@ spec fn has_address(credits: [Credit], line: Int, column: Int) -> Bool {
   any credit in credits { credit.line == line and credit.column == column }
 }
 
-spec fn shows(drawn: Word, fallen: Word, is_restored: Bool, with_initials: Bool) -> Bool {
-  drawn.eater is none
-    and drawn.text.size == fallen.text.size
-    and if fallen.eater is none or is_restored {
-      drawn.text == fallen.text
-    } else {
-      every at, byte in drawn.text.bytes {
-        byte
-          == if with_initials and at == 0 and fallen.text.size > 1 { fallen.text[0] } else { '_' }
-      }
+spec fn shows(cell: Str, fallen: Word, is_restored: Bool, with_initials: Bool) -> Bool {
+  if fallen.eater is none or is_restored {
+    cell == fallen.text
+  } else {
+    every at, byte in cell.bytes {
+      byte == if with_initials and at == 0 and fallen.text.size > 1 { fallen.text[0] } else { '_' }
     }
+  }
 }
 
-// Replaces each eaten word with what's to be drawn in its gap.
-fn Line.fill(edit self, index: Size, restored: [Credit], with_initials: Bool) {
-  claim @is_filling_of(old self, index, restored, with_initials)
+fn fill(line: Line, index: Size, restored: [Credit], with_initials: Bool) -> Row {
+  claim is_filling(result, line, index, restored, with_initials)
 
-  var column = 1
-  for at, edit word in @words {
-    invariant column == (old self).column_of(at)
+  var cells = List<Text>(), column = 1
+  for at, word in line.words {
+    invariant column == line.column_of(at)
 
-    width = word.text.size
     is_restored = restored.any(credit => credit.line == index and credit.column == column)
-    if word.eater is not none and not is_restored { word.text = blank(word.text, with_initials) }
-    word.eater = none
-    column += width + 1
+    is_loose = word.eater is not none and not is_restored
+    cells.push(if is_loose { masked(word.text, with_initials) } else { word.text })
+    column += word.text.size + 1
   }
+
+  Row { label: line.label, cells }
 }
 
 // What stands in a loose word's gap: ______ for "plums.", or p_____ with initials. A word of one
 // letter has no initial, since that would be all of it.
-fn blank(word: Str, with_initials: Bool) -> Text {
+fn masked(word: Str, with_initials: Bool) -> Text {
   has_initial = with_initials and word.size > 1
   if has_initial { word[..1] + "_".repeat(word.size - 1) } else { "_".repeat(word.size) }
 }

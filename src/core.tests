@@ -46,6 +46,6 @@ test "a restored word is back in its own gap, and the other gap has underscores"
 
 test "an initial keeps its case, hides punctuation, and isn't given for a word of one letter" {
   expect ["Marigold", "plums.", "Augusta's", "ox", "a"].map(
-    word => blank(word, with_initials: true)
+    word => masked(word, with_initials: true)
   ) == ["M_______", "p_____", "A________", "o_", "_"]
 }

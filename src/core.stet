@@ -6,14 +6,23 @@ const margin_width = 19
 const mud_width = 54
 const ruler = "....:....1....:....2....:....3....:....4....:....5...."
 
+// A word, and the mark of the ruler that it starts under, whether or not it has been eaten.
+data Slot { word: read Word, column: Int }
+
 // The first line of each fall has a label, which says when and where it fell.
-type Line { label: Text, words: List<Word> }
+data Line { label: Text, slots: List<Slot> }
 
-// The mark of the ruler that a line's word starts under, whether or not it has been eaten.
+spec fn Line.words(self) -> [Word] { @slots.map(slot => slot.word) }
+
+// Where a word belongs, going by the widths of those before it and a space after each.
 spec fn Line.column_of(self, at: Int) -> Int {
-  require 0 <= at <= @words.size
+  require 0 <= at <= @slots.size
 
-  1 + @words[..at].sum(word => word.text.size + 1)
+  1 + @slots[..at].sum(slot => slot.word.text.size + 1)
+}
+
+spec fn Line.has_true_columns(self) -> Bool {
+  every at, slot in @slots { slot.column == @column_of(at) }
 }
 
 // Every word that fell, in the order that the core is read.
@@ -23,25 +32,28 @@ pub spec fn words_from_top(layer: Layer) -> [Word] {
 
 // Lines are broken by the words as they fell, so eating never moves the ones that are left.
 fn lay_out(layer: Layer) -> List<Line> {
-  claim result.flat_map(line => line.words) == words_from_top(layer)
+  claim result.flat_map(line => line.words()) == words_from_top(layer)
+  claim every line in result { line.has_true_columns() }
 
   var lines = List<Line>()
   for at, fall in reverse layer.falls {
-    invariant lines.flat_map(line => line.words)
+    invariant lines.flat_map(line => line.words())
       == layer.falls[at..].reversed().flat_map(done => done.words)
 
-    spec above = lines.flat_map(line => line.words)
-    var line = Line { label: "{fall.month.title[..3]} {fall.place.name()}", words: [] }, used = 0
+    spec above = lines.flat_map(line => line.words())
+    var line = Line { label: "{fall.month.title[..3]} {fall.place.name()}", slots: [] }, used = 0
     for position, word in fall.words {
-      invariant lines.flat_map(done => done.words) + line.words == above + fall.words[..position]
+      invariant lines.flat_map(done => done.words()) + line.words()
+        == above + fall.words[..position]
+      invariant line.has_true_columns() and used + 1 == line.column_of(line.slots.size)
 
       if used + word.text.size > mud_width {
         lines.push(line)
-        line = Line { label: "", words: [] }
+        line = Line { label: "", slots: [] }
         used = 0
       }
 
-      line.words.push(word)
+      line.slots.push(Slot { word, column: used + 1 })
       used += word.text.size + 1
     }
 
@@ -63,8 +75,8 @@ data Row { label: Text, cells: List<Text> }
 
 spec fn Row.fits(self, line: Line) -> Bool {
   @label == line.label
-    and @cells.size == line.words.size
-    and every at, word in line.words { @cells[at].size == word.text.size }
+    and @cells.size == line.slots.size
+    and every at, word in line.words() { @cells[at].size == word.text.size }
 }
 
 fn Row.mud(self) -> Text {
@@ -135,11 +147,11 @@ fn book_rows(layer: Layer) -> List<Row> {
   claim result.size == lay_out(layer).size
   claim every index, line in lay_out(layer) {
     result[index].fits(line)
-      and every at, word in line.words { result[index].cells[at] == word.remains() }
+      and every at, word in line.words() { result[index].cells[at] == word.remains() }
   }
 
   lay_out(layer)
-    .map(line => Row { label: line.label, cells: line.words.map(word => word.remains()) })
+    .map(line => Row { label: line.label, cells: line.slots.map(slot => slot.word.remains()) })
 }
 
 // An eaten word, and where its gap is. Lines count from 0, and columns from 1, as the ruler does.
@@ -153,7 +165,7 @@ spec fn Credit.comes_before(self, other: Credit) -> Bool {
 }
 
 spec fn Credit.points_at_its_word(self, lines: [Line]) -> Bool {
-  @line < lines.size and any at, word in lines[@line].words {
+  @line < lines.size and any at, word in lines[@line].words() {
     word == @word and @column == lines[@line].column_of(at)
   }
 }
@@ -174,21 +186,17 @@ pub fn credits(layer: Layer) -> List<Credit> {
   var found = List<Credit>()
   for index, line in lines {
     invariant found.map(credit => credit.word)
-      == lines[..index].flat_map(done => done.words).filter(word => word.eater is not none)
+      == lines[..index].flat_map(done => done.words()).filter(word => word.eater is not none)
     invariant every credit in found { credit.line < index and credit.points_at_its_word(lines) }
 
     spec above = found.map(credit => credit.word)
-    var column = 1
-    for at, word in line.words {
-      invariant column == line.column_of(at)
+    for at, slot in line.slots {
       invariant found.map(credit => credit.word)
-        == above + line.words[..at].filter(done => done.eater is not none)
+        == above + line.words()[..at].filter(done => done.eater is not none)
 
-      if word.eater is some(eater) {
-        found.push(Credit { pig: eater.pig, word, line: index, column })
+      if slot.word.eater is some(eater) {
+        found.push(Credit { pig: eater.pig, word: slot.word, line: index, column: slot.column })
       }
-
-      column += word.text.size + 1
     }
   }
 
@@ -217,7 +225,7 @@ fn filled_rows(layer: Layer, restored: [Credit], with_initials: Bool) -> List<Ro
 
   // Whatever hints it has, a loose word is never drawn whole: its gap has an underscore.
   claim every index, line in lay_out(layer) {
-    every at, word in line.words {
+    every at, word in line.words() {
       if word.eater is not none and not has_address(restored, index, line.column_of(at)) {
         result[index].cells[at].bytes.has('_')
       }
@@ -238,7 +246,7 @@ spec fn is_filling(
   restored: [Credit],
   with_initials: Bool,
 ) -> Bool {
-  row.fits(line) and every at, word in line.words {
+  row.fits(line) and every at, word in line.words() {
     shows(row.cells[at], word, has_address(restored, index, line.column_of(at)), with_initials)
   }
 }
@@ -258,17 +266,14 @@ spec fn shows(cell: Str, fallen: Word, is_restored: Bool, with_initials: Bool) -
 }
 
 fn fill(line: Line, index: Size, restored: [Credit], with_initials: Bool) -> Row {
+  proved require line.has_true_columns()
   claim is_filling(result, line, index, restored, with_initials)
 
-  var cells = List<Text>(), column = 1
-  for at, word in line.words {
-    invariant column == line.column_of(at)
-
-    is_restored = restored.any(credit => credit.line == index and credit.column == column)
-    is_loose = word.eater is not none and not is_restored
-    cells.push(if is_loose { masked(word.text, with_initials) } else { word.text })
-    column += word.text.size + 1
-  }
+  cells = line.slots.map(slot => {
+    is_restored = restored.any(credit => credit.line == index and credit.column == slot.column)
+    is_loose = slot.word.eater is not none and not is_restored
+    if is_loose { masked(slot.word.text, with_initials) } else { slot.word.text }
+  })
 
   Row { label: line.label, cells }
 }

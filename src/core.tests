@@ -1,4 +1,4 @@
-import ./mud { Eater, Fall, Month }
+import ./mud { Eater, Fall, Month, Word }
 import ./seabed { Place }
 
 const long_ooze = Place { east: 1, south: 1 }
@@ -9,7 +9,7 @@ fn fall_of(month: Month, sentence: Str) -> Fall {
 }
 
 // Sea pig 4 has eaten two words from May.
-fn nibbled_layer() -> Layer {
+pub fn nibbled_layer() -> Layer {
   var layer = Layer(:north)
   layer.start_trail(0, [4], long_ooze)
   layer.settle(
@@ -28,24 +28,4 @@ test "the newest fall is on top, and a gap is as wide as its word" {
     "                   c | too, like                                              |",
     "                     +--------------------------------------------------------+",
   ]
-}
-
-test "an eaten word's address is where its gap begins" {
-  expect credits(nibbled_layer())
-      .map(credit => "{credit.pig} {credit.address()} {credit.word.text}")
-    == ["4 b5 herring", "4 c11 cutlery."]
-}
-
-test "a restored word is back in its own gap, and the other gap has underscores" {
-  layer = nibbled_layer()
-  expect draw_filled(12, layer, credits(layer)[1..], with_initials: false).lines()[2..4] == [
-    "May Long Ooze      b | The _______ came in, and then more of them came in     |",
-    "                   c | too, like cutlery.                                     |",
-  ]
-}
-
-test "an initial keeps its case, hides punctuation, and isn't given for a word of one letter" {
-  expect ["Marigold", "plums.", "Augusta's", "ox", "a"].map(
-    word => masked(word, with_initials: true)
-  ) == ["M_______", "p_____", "A________", "o_", "_"]
 }

@@ -2,7 +2,7 @@
 part proofs/lives
 
 import random
-import ./core { Credit }
+import ./addresses { Credit }
 import ./habits { Habit }
 import ./history { History, Year }
 import ./mud { PigId }
@@ -36,13 +36,14 @@ pub fn gather(history: History) -> List<Life> {
   // For each year, a life has all of that sea pig's credits, once each, and nobody else's.
   claim every year in history.years {
     every pig, life in result {
-      life.credits_in(year.number) == core.credits(year.layer).filter(credit => credit.pig == pig)
+      life.credits_in(year.number)
+        == addresses.credits(year.layer).filter(credit => credit.pig == pig)
     }
   }
 
   // No credit is for a sea pig without a life, and no meal is in a year that didn't happen.
   claim every year in history.years {
-    every credit in core.credits(year.layer) { credit.pig < result.size }
+    every credit in addresses.credits(year.layer) { credit.pig < result.size }
   }
 
   claim every life in result {
@@ -58,12 +59,13 @@ pub fn gather(history: History) -> List<Life> {
 
     invariant every done in history.years[..at] {
       every pig, life in lives {
-        life.credits_in(done.number) == core.credits(done.layer).filter(credit => credit.pig == pig)
+        life.credits_in(done.number)
+          == addresses.credits(done.layer).filter(credit => credit.pig == pig)
       }
     }
 
     prove every life in lives { life.credits_in(year.number) == [] }
-    add_meals(edit lives, year.number, core.credits(year.layer))
+    add_meals(edit lives, year.number, addresses.credits(year.layer))
     add_deeds(edit lives, year, history.roll)
   }
 

@@ -1,6 +1,6 @@
 // A solver's guesses, such as "b14 krill".
 import unicode
-import ./core { Credit }
+import ./addresses { Credit }
 
 // `address` and `word` are as they were written. Lines count from 0, and columns from 1, as in a
 // Credit. A column that's too large for an Int is none, and is outside every gap.

@@ -1,7 +1,8 @@
 // Decides what has become of each of a year's eaten words on a worksheet.
-import ./core { Credit }
+import ./addresses { Credit }
 import ./helpers { Helper }
 import ./layer { Layer }
+import ./layout
 import ./mud { Word }
 import ./pencil { Guess }
 
@@ -40,18 +41,18 @@ spec fn Gap.is_earned(self, layer: Layer, guesses: [Guess], asked: [Helper]) -> 
 
 // Returns the layer's gaps, in the order that they're read.
 pub fn solve(layer: Layer, guesses: [Guess], asked: [Helper]) -> List<Gap> {
-  claim result.map(gap => gap.credit) == core.credits(layer)
+  claim result.map(gap => gap.credit) == addresses.credits(layer)
   claim every gap in result { gap.is_earned(layer, guesses, asked) }
 
   // Every word that fell is counted once: in the mud, pencilled, given back or loose.
-  claim core.words_from_top(layer).size
-    == core.words_from_top(layer).count(word => word.eater is none)
+  claim layout.words_from_top(layer).size
+    == layout.words_from_top(layer).count(word => word.eater is none)
       + result.count(gap => gap.state is :pencilled)
       + result.count(gap => gap.state is :given_back)
       + result.count(gap => gap.state is :loose)
 
-  gaps = core.credits(layer).map(credit => judge(credit, layer, guesses, asked))
-  spec fallen = core.words_from_top(layer)
+  gaps = addresses.credits(layer).map(credit => judge(credit, layer, guesses, asked))
+  spec fallen = layout.words_from_top(layer)
   proof eaten_or_in_mud(fallen)
   gaps
 }

@@ -1,6 +1,7 @@
 // A worksheet, on which one year of the core is put back as a puzzle.
+import ./addresses { Credit }
 import ./book
-import ./core { Credit }
+import ./filling
 import ./helpers { Helper }
 import ./history { History }
 import ./layer { Layer }
@@ -28,19 +29,20 @@ pub fn page(
   // guessed or asked for, and the hints are made from just the others. It has initials just when
   // they're wanted.
   spec layer = history.years[year_number - 1].layer
-  claim core.draw_filled.calls.size == 1 and hints.calls.size == 1
-  claim before core.draw_filled(_, drawn, restored, has_initials) {
+  claim filling.draw.calls.size == 1 and hints.calls.size == 1
+  claim before filling.draw(_, drawn, restored, has_initials) {
     drawn == layer
       and has_initials == with_initials
-      and restored == core.credits(layer).filter(credit => goes_back(credit, layer, guesses, asked))
+      and restored
+        == addresses.credits(layer).filter(credit => goes_back(credit, layer, guesses, asked))
   }
 
   claim before hints(loose, _) {
-    loose == core.credits(layer).filter(credit => not goes_back(credit, layer, guesses, asked))
+    loose == addresses.credits(layer).filter(credit => not goes_back(credit, layer, guesses, asked))
   }
 
   // Nothing is given away to a solver who has neither guessed nor asked.
-  claim before core.draw_filled(_, _, restored, _) {
+  claim before filling.draw(_, _, restored, _) {
     if guesses.is_empty() and asked.is_empty() { restored.is_empty() }
   }
 
@@ -52,7 +54,7 @@ pub fn page(
 
   parts: List<Text> = [
     book.subtitle(history),
-    core.draw_filled(year.number, year.layer, puzzle.restored(gaps), with_initials)
+    filling.draw(year.number, year.layer, puzzle.restored(gaps), with_initials)
       + notes.note_in_book(history, year),
     marks(guesses, gaps, history.roll),
     hints(puzzle.loose(gaps), history.roll),

@@ -205,7 +205,7 @@ test "long lists of loose words and of their eaters wrap at 79 columns" {
   check_sheet(past, text, feast, [], [])
   check_sheet(past, text, 150, [], [])
 
-  credits = core.credits(past.greatest_feast().layer)
+  credits = addresses.credits(past.greatest_feast().layer)
   holes = holes_in(text, feast)
   thrice = hints(credits + credits + credits, past.roll)
   expect thrice == hints_by_hand(holes + holes + holes) and thrice.contains("\n      ")

@@ -2,8 +2,9 @@
 import random { Rng }
 import ./foraging { Foraging }
 import ./layer { Layer }
+import ./lots { pick }
 import ./mud { Fall, Month }
-import ./news { Surface, pick }
+import ./news { Surface }
 import ./population { Event, Population, Roll }
 import ./seabed { Current, Place }
 

@@ -5,8 +5,8 @@ import random
 import ./addresses { Credit }
 import ./habits { Habit }
 import ./history { History, Year }
+import ./lots { Deck }
 import ./mud { PigId }
-import ./news { Deck }
 import ./population { Event, Roll }
 import ./prose { counted, listed, page_width, paragraph }
 

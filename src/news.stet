@@ -1,5 +1,6 @@
 // The world above, which turns stories into words that can fall.
 import random { Rng }
+import ./lots { Deck, choose_wording, pick }
 import ./mud { Month, Richness, Word }
 import ./stories
 
@@ -8,46 +9,6 @@ const ship_names: List<Text> = ["Patience", "Constance", "Kittiwake", "Marigold"
 
 // Not even whale oil can make a sea pig eat these.
 const unpalatable: List<Text> = ["and", "then,", "slowly,", "the"]
-
-// Deals cards in a random order. It repeats none until all have been dealt, and never soon.
-pub type Deck<T> { cards: List<T>, dealt: Size = 0 }
-
-pub fn Deck.new<T: Copy>(cards: [T]) -> Deck<T> { Deck { cards } }
-
-pub fn Deck.deal<T: Copy>(edit self, edit rng: Rng) -> T {
-  at = @dealt % @cards.size
-  if @dealt == 0 {
-    rng.shuffle(edit @cards)
-  } else if at == 0 {
-    // Shuffling the halves apart keeps the cards that were just dealt away from the top.
-    half = @cards.size / 2
-    rng.shuffle(edit @cards[..half])
-    rng.shuffle(edit @cards[half..])
-  }
-
-  @dealt += 1
-  @cards[at]
-}
-
-pub fn pick<T: Copy>(items: [T], edit rng: Rng) -> T {
-  rng.choice(items) else panic("there's nothing to pick from")
-}
-
-// Replaces each [one|another] with one of its choices.
-pub fn choose_wording(template: Str, edit rng: Rng) -> Text {
-  var wording = ""
-  for piece in template.split('[') {
-    (choices, some(rest)) = piece.cut(']') else {
-      wording.add(piece)
-      continue
-    }
-
-    wording.add(pick(choices.split('|').list(), edit rng))
-    wording.add(rest)
-  }
-
-  wording
-}
 
 fn parse_word(marked: Str) -> Word {
   if marked[0].to_digit(10) is some(digit) {

@@ -77,14 +77,6 @@ test "a lean story has nothing to eat" (seed: Int) {
   }
 }
 
-test "a deck deals every card before it repeats one" (seed: Int) {
-  var rng = random.new(seed), deck = Deck(stories.lean)
-  for _ in 0..2 {
-    dealt = List.filled_by(stories.lean.size, _ => deck.deal(edit rng))
-    expect dealt.sorted() == stories.lean.sorted()
-  }
-}
-
 test "the whale has more food in her than any three other stories" (seed: Int) {
   var rng = random.new(seed), surface = Surface(edit rng)
   whale = surface.whale_fall(edit rng)
@@ -94,12 +86,6 @@ test "the whale has more food in her than any three other stories" (seed: Int) {
     expect 3 * words.count(word => word.is_food()) < whale.count(word => word.is_food())
     expect 3 * words.sum(word => Int(word.richness)) < whale.sum(word => Int(word.richness))
   }
-}
-
-test "a deck never repeats a card soon, even across a shuffle" (seed: Int) {
-  var rng = random.new(seed), deck = Deck(stories.lean)
-  dealt = List.filled_by(100, _ => deck.deal(edit rng))
-  for at, card in dealt { expect not dealt[..at].last_items(10).has(card) }
 }
 
 // The surface holds only one story in each season, and its text is that season's name.

@@ -3,7 +3,7 @@
 import random { Rng }
 import ./history { History, Year }
 import ./layer { Layer, Trail }
-import ./news { Deck, choose_wording }
+import ./lots { Deck, choose_wording }
 import ./population { EventKind, Roll }
 import ./prose { counted, listed, paragraph, spelled }
 import ./seabed { Place }

@@ -1,9 +1,9 @@
 // Who is alive, and which herd each of them walks with.
 import random { Rng }
 import ./layer { HerdId, Layer }
+import ./lots { pick }
 import ./mud { PigId }
 import ./names { Register }
-import ./news { pick }
 import ./seabed { Current, Place }
 
 const min_herds = 3

@@ -6,7 +6,7 @@ import ./addresses { Credit }
 import ./habits { Habit }
 import ./history { History, Year }
 import ./lots { Deck }
-import ./mud { PigId }
+import ./mud { PigId, punctuation }
 import ./population { Event, Roll }
 import ./prose { counted, listed, page_width, paragraph }
 
@@ -217,8 +217,6 @@ fn Life.summary(self) -> Text {
   if words.size == 1 { return "{walked}, and ate one word, which was {quoted}." }
   "{walked}, and ate {counted(words.size, "word")}, of which the best was {quoted}."
 }
-
-const punctuation = ascii_set(",.")
 
 // What's left of a text without its spaces and line breaks.
 spec fn ink(text: [u8]) -> [u8] {

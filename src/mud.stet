@@ -27,6 +27,9 @@ pub data Eater { pig: PigId, trail: Size }
 // ASCII, with any punctuation. It's never empty, so a gap always has room for a mark.
 pub type WordText = Text where it.size > 0
 
+// The marks that may close a word. They're eaten with it, but aren't part of its spelling.
+pub const punctuation = ascii_set(",.")
+
 // A word keeps its text when it's eaten, and has room for just one eater. The core and the lives
 // are both printed from this record, so there's no second ledger to keep in step with it.
 pub data Word { text: WordText, richness: Richness, eater: Eater? = none }

@@ -1,6 +1,7 @@
 // A solver's guesses, such as "b14 krill".
 import unicode
 import ./addresses { Credit }
+import ./mud { punctuation }
 
 // `address` and `word` are as they were written. Lines count from 0, and columns from 1, as in a
 // Credit. A column that's too large for an Int is none, and is outside every gap.
@@ -36,9 +37,7 @@ pub fn Guess.points_into(self, gap: Credit) -> Bool {
   @line == gap.line and gap.column <= column < gap.column + gap.word.text.size
 }
 
-const closing_marks = ascii_set(",.")
-
 pub fn Guess.spells(self, fallen: Str) -> Bool {
   typed = @word.replace("’", "'").replace("‘", "'")  // Some editors curl an apostrophe unasked.
-  typed.trim_end_chars(closing_marks).equals_no_case_ascii(fallen.trim_end_chars(closing_marks))
+  typed.trim_end_chars(punctuation).equals_no_case_ascii(fallen.trim_end_chars(punctuation))
 }

@@ -6,7 +6,7 @@ import ./travels { check_travels, grounds_in }
 
 type Span = Int where 1 <= it <= 25
 
-fn printed(past: History) -> Text {
+pub fn printed(past: History) -> Text {
   var bytes = List<u8>()
   write(past, piece => bytes.extend(piece))
   bytes.into_text() else panic("the book isn't text")
@@ -53,7 +53,7 @@ fn check_against_record(reading: Reading, past: History) {
 
   for life in reading.lives {
     for bite in life.bites {
-      listed.get_or_insert((bite.year, life.name), []).push(bite.word)
+      listed.get_or_insert((bite.year, life.heading), []).push(bite.word)
     }
   }
 
@@ -130,9 +130,9 @@ test "the title gives the seed and the number of years" {
     == "Core no. 9, being 3 years of the deep seabed"
 }
 
-fn story_of(name: Str, seed: Int, years: Int = 40) -> Text {
+fn story_of(heading: Str, seed: Int, years: Int = 40) -> Text {
   lives = read_book(printed(history.simulate(seed, years))).lives
-  lives.first_where(life => life.name == name)?.story else panic("there's no {name}")
+  lives.first_where(life => life.heading == heading)?.story else panic("there's no {heading}")
 }
 
 test "a sea pig that never tasted a word isn't remembered for chewing" {

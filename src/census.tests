@@ -23,9 +23,6 @@ data Census {
 // The herd that a paragraph is about, and "at GROUND in year N" for where it stopped.
 data Scene { herd: Text, occasion: Text }
 
-// A life's heading is in capitals.
-fn name_of(life: PrintedLife) -> Text { life.name[..1] + life.name[1..].lower_ascii() }
-
 fn herd_size(travels: Str) -> Int {
   company = between(travels, " herd, ", ",")
   if company == "which is now one animal" { return 1 }
@@ -60,7 +57,7 @@ fn Census.admit(edit self, herd: Str, origin: Str, reading: Reading) {
   expect not @herds.has(herd)
   @herds[herd] = []
   for life in reading.lives {
-    if life.story.starts_with(" {origin}.") { @add(name_of(life), herd, origin) }
+    if life.story.starts_with(" {origin}.") { @add(life.name(), herd, origin) }
   }
 }
 
@@ -203,9 +200,9 @@ fn check_habit(habit: Str, animal: Animal, life: PrintedLife) {
 fn check_life(life: PrintedLife, animal: Animal) {
   var sentences = sentences_in(life.story)
   expect sentences.pop() == (animal.ending else "Is down there still")
-  check_summary(sentences.pop() else panic("{life.name} has no summary"), animal, life)
+  check_summary(sentences.pop() else panic("{life.name()} has no summary"), animal, life)
   if animal.steps > 0 {
-    check_habit(sentences.pop() else panic("{life.name} has no habit"), animal, life)
+    check_habit(sentences.pop() else panic("{life.name()} has no habit"), animal, life)
   }
 
   if not animal.children.is_empty() {
@@ -219,6 +216,6 @@ fn check_life(life: PrintedLife, animal: Animal) {
 pub fn check_census(reading: Reading) {
   var census = Census {}
   for year in 1..=reading.years.size { census.read_year(year, reading) }
-  expect reading.lives.map(life => name_of(life)).sorted() == census.animals.keys().sorted()
-  for life in reading.lives { check_life(life, census.animals[name_of(life)]) }
+  expect reading.lives.map(life => life.name()).sorted() == census.animals.keys().sorted()
+  for life in reading.lives { check_life(life, census.animals[life.name()]) }
 }

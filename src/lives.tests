@@ -1,5 +1,6 @@
 import ./layer { Layer }
 import ./mud { Word }
+import ./reader { unwrapped }
 import ./seabed { Place }
 
 fn credit(address: Str, text: Str, richness: Int) -> Credit {
@@ -84,7 +85,7 @@ test "whichever habit a sea pig is dealt, it's told just if its travels bear it 
     for outing in outings { add_deeds(edit lives, outing.year(), Roll {}) }
 
     is_borne_out = walks.any(walk => walk.size >= herd_needed(habit))
-    story = lives[0].story().words().list().join(" ")
+    story = unwrapped(lives[0].story())
     expect story.contains(habit.text) == is_borne_out
     expect story.contains("Had no peculiarities") == (not is_borne_out and not walks.is_empty())
   }

@@ -1,6 +1,5 @@
 import ./history
-
-fn unwrapped(text: Str) -> Text { text.words().list().join(" ") }
+import ./reader { unwrapped }
 
 test "a note says where each herd divided, and who sheltered each crab" {
   past = history.simulate(1, 60)

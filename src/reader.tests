@@ -3,13 +3,19 @@
 pub data MudLine { month: Text, ground: Text, starts_fall: Bool, text: Text }
 pub data PrintedYear { lines: List<MudLine> = [], paragraphs: List<Text> = [] }
 pub data Bite { year: Int, line: Int, column: Int, word: Text }
-pub data PrintedLife { name: Text, story: Text = "", bites: List<Bite> = [] }
+pub data PrintedLife { heading: Text, story: Text = "", bites: List<Bite> = [] }
 
 pub data Reading {
   chart: Map<Text, (Int, Int)>,  // each ground's column and row
   years: Map<Int, PrintedYear>,
   lives: List<PrintedLife>,
 }
+
+// A life's heading is its name in capitals.
+pub fn PrintedLife.name(self) -> Text { @heading[..1] + @heading[1..].lower_ascii() }
+
+// Puts text that was wrapped and indented back on one line.
+pub fn unwrapped(text: Str) -> Text { text.words().list().join(" ") }
 
 pub fn number(text: Str) -> Int { text.to_int() else panic("not a number: {text}") }
 
@@ -89,16 +95,14 @@ fn read_year(block: Str) -> PrintedYear {
     year.lines.push(MudLine { month, ground, starts_fall, text: between(line, "| ", " |") })
   }
 
-  for paragraph in note.split_text("\n  - ") {
-    year.paragraphs.push(paragraph.words().list().join(" "))
-  }
+  for paragraph in note.split_text("\n  - ") { year.paragraphs.push(unwrapped(paragraph)) }
 
   year
 }
 
 fn read_life(block: Str) -> PrintedLife {
   lines = block.lines()
-  var life = PrintedLife { name: lines[0] }, year = 0
+  var life = PrintedLife { heading: lines[0] }, year = 0
   for line in lines[1..] {
     if not line.starts_with("    ") {
       life.story.add(line[1..])

@@ -1,5 +1,6 @@
 // These tests hold a sheet to one that's made by hand, from the printed book and the ticket's
 // words.
+import ./book { printed }
 import ./helpers
 import ./history
 import ./pencil
@@ -9,12 +10,6 @@ import ./reader { between, read_book }
 data Hole { letter: Char, column: Int, word: Text, eater: Text }
 data Scribble { letter: Char, column: Int, word: Text }
 
-fn printed(past: History) -> Text {
-  var bytes = List<u8>()
-  book.write(past, piece => bytes.extend(piece))
-  bytes.into_text() else panic("the book isn't text")
-}
-
 // Returns a year's gaps in the order of the lives.
 fn holes_in(text: Str, year: Int) -> List<Hole> {
   read_book(text).lives.flat_map(life => {
@@ -22,7 +17,7 @@ fn holes_in(text: Str, year: Int) -> List<Hole> {
       letter: Char('a' + u8(bite.line)),
       column: bite.column,
       word: bite.word,
-      eater: life.name[..1] + life.name[1..].lower_ascii(),
+      eater: life.name(),
     })
   })
 }

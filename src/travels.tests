@@ -125,7 +125,7 @@ fn check_meals(reading: Reading, reports: Reports) {
   for life in reading.lives {
     herd_in = follow(life, reading, reports)
     for bite in life.bites {
-      herd = herd_in.get(bite.year) else panic("{life.name} ate in a year that it wasn't there")
+      herd = herd_in.get(bite.year) else panic("{life.name()} ate in a year that it wasn't there")
       ground = reading.years[bite.year].lines[bite.line].ground
       expect reports[(bite.year, herd)].route.has(ground)
       eaten.increment((bite.year, herd, ground))

@@ -8,9 +8,7 @@ import ./travels { grounds_in }
 data Animal {
   deeds: List<Text>,
   children: List<Text> = [],
-  steps: Int = 0,
-  steps_alone: Int = 0,
-  steps_in_pair: Int = 0,
+  steps: List<Int> = [],  // for each ground that it crossed, the size of its herd at the time
   ending: Text? = none,
 }
 
@@ -71,9 +69,7 @@ fn Census.read_travels(edit self, travels: Str, year: Int, reading: Reading) -> 
 
   expect herd_size(travels) == @herds[herd].size
   for name in @herds[herd] {
-    @animals[name].steps += route.size - 1
-    if herd_size(travels) == 1 { @animals[name].steps_alone += route.size - 1 }
-    if herd_size(travels) == 2 { @animals[name].steps_in_pair += route.size - 1 }
+    @animals[name].steps.grow_by(route.size - 1, herd_size(travels))
   }
 
   Scene { herd, occasion: "at {route[route.size - 1]} in year {year}" }
@@ -158,10 +154,10 @@ fn Census.read_year(edit self, year: Int, reading: Reading) {
 
 fn check_summary(summary: Str, animal: Animal, life: PrintedLife) {
   (walked, some(ate)) = summary.cut_text(", and ") else panic("not a summary: {summary}")
-  if animal.steps == 0 {
+  if animal.steps.is_empty() {
     expect walked == "Went nowhere"
   } else {
-    expect amount(between(walked, "Crossed ", " ground")) == animal.steps
+    expect amount(between(walked, "Crossed ", " ground")) == animal.steps.size
   }
 
   if life.bites.is_empty() {
@@ -179,19 +175,20 @@ fn mentions(sentence: Str, signs: [Str]) -> Bool {
   signs.any(sign => sentence.lower_ascii().contains(sign))
 }
 
+// The smallest herd in which a habit could be seen. This goes by its words, and not by its Premise,
+// so that a habit with the wrong premise is caught.
+pub fn herd_needed(habit: Str) -> Int {
+  if mentions(habit, ["middle", "between"]) { return 3 }
+  if mentions(habit, ["others", " last", "nearest", "straggler", "herd"]) { 2 } else { 1 }
+}
+
 // A habit mustn't take for granted anything that the rest of the book could deny.
 fn check_habit(habit: Str, animal: Animal, life: PrintedLife) {
   if mentions(habit, ["chew", "swallow", "tast", " ate ", " eat", "word"]) {
     expect not life.bites.is_empty()
   }
 
-  if mentions(habit, ["others", " last", "middle", "nearest", "straggler", "herd"]) {
-    expect animal.steps > animal.steps_alone
-  }
-
-  if mentions(habit, ["middle", "between"]) {
-    expect animal.steps > animal.steps_alone + animal.steps_in_pair
-  }
+  expect animal.steps.any(size => size >= herd_needed(habit))
 
   // It may come to lead or to walk alone, and a herdmate may have the same habit.
   expect not mentions(habit, ["always", " only ", "the rest"])
@@ -201,7 +198,7 @@ fn check_life(life: PrintedLife, animal: Animal) {
   var sentences = sentences_in(life.story)
   expect sentences.pop() == (animal.ending else "Is down there still")
   check_summary(sentences.pop() else panic("{life.name()} has no summary"), animal, life)
-  if animal.steps > 0 {
+  if not animal.steps.is_empty() {
     check_habit(sentences.pop() else panic("{life.name()} has no habit"), animal, life)
   }
 

@@ -1,3 +1,4 @@
+import ./census { herd_needed }
 import ./layer { Layer }
 import ./mud { Word }
 import ./reader { unwrapped }
@@ -52,16 +53,6 @@ test "a habit is told once the life bears it out, and not before" {
   expect leaner.story().starts_with("  Leaned on whoever was nearest.")
 }
 
-// The smallest herd in which a habit could be seen, going by its words.
-fn herd_needed(habit: Habit) -> Int {
-  if habit.text.contains("middle") { return 3 }
-  if ["others", " last", "nearest", "straggler"].any(sign => habit.text.contains(sign)) {
-    2
-  } else {
-    1
-  }
-}
-
 type HerdSize = Int where 1 <= it <= 7
 
 // A year in a life: the size of its herd, and whether that crossed a ground.
@@ -84,7 +75,7 @@ test "whichever habit a sea pig is dealt, it's told just if its travels bear it 
     lives[0].add_credit(1, credit("a1", "ox", 9))
     for outing in outings { add_deeds(edit lives, outing.year(), Roll {}) }
 
-    is_borne_out = walks.any(walk => walk.size >= herd_needed(habit))
+    is_borne_out = walks.any(walk => walk.size >= herd_needed(habit.text))
     story = unwrapped(lives[0].story())
     expect story.contains(habit.text) == is_borne_out
     expect story.contains("Had no peculiarities") == (not is_borne_out and not walks.is_empty())

@@ -140,12 +140,15 @@ test "a sea pig that never tasted a word isn't remembered for chewing" {
   expect story.contains("never tasted a word") and not story.contains("Chewed")
 }
 
+// A habit of following that said "always" or "only" would be false of these two.
 test "a sea pig that led a herd, or walked alone, isn't said to have only followed" {
   petunia = story_of("PETUNIA", 8)
-  expect petunia.contains("Led away") and not petunia.contains("always last")
+  expect petunia.contains("Led away") and petunia.contains("Was often last")
+  expect not petunia.contains("always")
 
   // Osric was the last of his herd, and walked on from Worm Script to Far Pillow by himself.
-  expect not story_of("OSRIC", 26).contains("only in the footprints of others")
+  osric = story_of("OSRIC", 26)
+  expect osric.contains("Liked to step in the footprints of others") and not osric.contains("only")
 }
 
 test "only a sea pig that walked in company has a habit that needs it" {

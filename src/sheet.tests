@@ -1,5 +1,5 @@
-// These tests hold a sheet to one that's made by hand, from the printed book and the ticket's
-// words.
+// These tests hold a sheet to one that's made by hand, from the printed book and the rules in
+// README.md and NOTES.md.
 import ./book { printed }
 import ./helpers
 import ./history

@@ -199,8 +199,8 @@ fn Life.habit_seen(self) -> Habit {
   has_shown = match @habit.premise {
     :nothing => true
     :meal => not @meals.is_empty()
-    :company => @largest_herd >= 2
-    :crowd => @largest_herd >= 3
+    :one_companion => @largest_herd >= 2
+    :two_companions => @largest_herd >= 3
   }
 
   if has_shown { @habit } else { :ordinary }

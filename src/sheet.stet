@@ -21,7 +21,7 @@ pub fn page(
   year_number: Int,
   guesses: [Guess],
   asked: [Helper],
-  with_initials: Bool = false,
+  with_initials: Bool,
 ) -> Text uses nothing {
   require 1 <= year_number <= history.years.size
 

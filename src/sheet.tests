@@ -188,7 +188,7 @@ test "the greatest feast can be solved by guessing alone" (seed: Int, span: Span
   year = past.greatest_feast().number
   holes = holes_in(printed(past), year)
   guesses = pencil.parse(holes.map(hole => "{hole.letter}{hole.column} {hole.word}").join("\n"))
-  sheet = page(past, year, guesses, [])
+  sheet = page(past, year, guesses, [], with_initials: false)
   expect not sheet.has('_')
   expect sheet.ends_with("pencilled {holes.size}, given back 0, loose 0. The year is whole.\n")
 }

@@ -77,6 +77,9 @@ fn fill(line: Line, index: Size, restored: [Credit], with_initials: Bool) -> Row
 // What stands in a loose word's gap: ______ for "plums.", or p_____ with initials. A word of one
 // letter has no initial, since that would be all of it.
 fn masked(word: Str, with_initials: Bool) -> Text {
+  claim result.size == word.size
+  claim if word.size > 0 { result[word.size - 1] == '_' }
+
   has_initial = with_initials and word.size > 1
   if has_initial { word[..1] + "_".repeat(word.size - 1) } else { "_".repeat(word.size) }
 }

@@ -11,6 +11,8 @@ import ./population { Roll }
 import ./prose { listed, paragraph }
 import ./puzzle { Gap }
 
+// This is opaque because `page` only needs to know that it agrees with each gap's state. If the
+// prover looks inside, it gets lost in how a guess is compared with its word.
 spec fn goes_back(credit: Credit, layer: Layer, guesses: [Guess], asked: [Helper]) -> Bool {
   opaque
   puzzle.was_guessed(credit, guesses) or puzzle.was_asked_for(credit, layer, asked)
@@ -48,6 +50,9 @@ pub fn page(
 
   year = history.years[year_number - 1]
   gaps = puzzle.solve(year.layer, guesses, asked)
+
+  // The code filters gaps by their state, and the claims filter credits by `goes_back`. This step
+  // tells the prover that the two agree, which it doesn't find by itself.
   prove every gap in gaps {
     (gap.state is not :loose) == goes_back(gap.credit, layer, guesses, asked)
   }

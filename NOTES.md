@@ -55,7 +55,8 @@
 - A guess is an address (a small letter and digits) and one word. Blank lines and spare whitespace
   are skipped, but a blank line still counts toward the number of a malformed one.
 - An address that's outside every gap, however large its number, is marked as having no gap there.
-  Every such guess is marked. The guess that counts in a gap is marked in its own place in the order.
+  Every such guess is marked. The guess that counts in a gap is marked in its own place in the
+  order.
 - A mark has the word as it was written, and the address where the gap starts, or else the address
   as it was written.
 - A herd gives back what was eaten by whoever walked with it that year, whatever became of them at
@@ -66,7 +67,8 @@
 
 ## Other rules of the command
 - `--ask`, `--pencil` and `--initials` are refused without `--sheet`.
-- Guesses that aren't UTF-8 count as unreadable, and so does a missing file, even if `--out` names it.
+- Guesses that aren't UTF-8 count as unreadable, and so does a missing file, even if `--out` names
+  it.
 - A run reports only its first fault. It checks the options, the names, that the output isn't the
   file that `--pencil` reads, the guesses, and that `--out` doesn't begin with a guess, in that
   order, and only then tries to save. A refusal prints no sheet and saves nothing.
